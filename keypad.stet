@@ -1,0 +1,3 @@
+// Finds clinics and staff from the digits that a caller dials to spell their names.
+
+pub module
