@@ -1,0 +1,60 @@
+// The phone keypad. A letter is its key plus its place on that key, which takes two bits.
+import text_search
+import unicode
+
+pub type Digit = u8 where it <= 9
+pub type Slot = u8 where it <= 3
+pub type Letter = u8 where 'a' <= it <= 'z'
+
+// The first letter on each key. Keys 0 and 1 have none.
+const first_letters: [u8; 10] = [0, 0, 'a', 'd', 'g', 'j', 'm', 'p', 't', 'w']
+
+const letter_keys: [Digit; 26] = [
+  2, 2, 2, 3, 3, 3, 4, 4, 4, 5, 5, 5, 6, 6, 6, 7, 7, 7, 7, 8, 8, 8, 9, 9, 9, 9,
+]
+
+pub fn key_of(letter: Letter) -> Digit {
+  claim is_printed_on(letter, result)
+
+  letter_keys[letter - 'a']
+}
+
+pub fn slot_of(letter: Letter) -> Slot {
+  // The two bits tell apart all the letters that share a key.
+  claim letter_at(key_of(letter), result) == letter
+  claim never panics
+
+  letter - first_letters[key_of(letter)]
+}
+
+pub fn letter_at(key: Digit, slot: Slot) -> u8 { first_letters[key] + slot }
+
+// The standard keypad, ITU E.161.
+spec fn is_printed_on(letter: u8, key: u8) -> Bool {
+  match key {
+    2 => letter is 'a' | 'b' | 'c'
+    3 => letter is 'd' | 'e' | 'f'
+    4 => letter is 'g' | 'h' | 'i'
+    5 => letter is 'j' | 'k' | 'l'
+    6 => letter is 'm' | 'n' | 'o'
+    7 => letter is 'p' | 'q' | 'r' | 's'
+    8 => letter is 't' | 'u' | 'v'
+    9 => letter is 'w' | 'x' | 'y' | 'z'
+    else => false
+  }
+}
+
+// Returns the lower-case letters and digits that a caller dials for a character, such as "e" for É,
+// "ss" for ß and nothing for punctuation. Returns none for a letter that no key stands for.
+pub fn dialed_as(character: Char) -> Text? {
+  // Modifier letters, such as the ʻ in Keʻala, look like punctuation to a caller.
+  is_letter = unicode.is_letter(character) and unicode.category(character) != :modifier_letter
+  if not is_letter and not unicode.is_digit(character) { return "" }
+
+  var plain = ""
+  for byte in text_search.fold(unicode.nfkd("{character}")).replace("þ", "th").bytes {
+    if byte is 'a'..='z' | '0'..='9' { plain.push(byte) }
+  }
+
+  if plain.is_empty() { none } else { plain }
+}

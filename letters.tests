@@ -1,0 +1,18 @@
+test "the alphabet, as it's printed on a phone" {
+  alphabet = "abcdefghijklmnopqrstuvwxyz".bytes
+  expect alphabet.map(letter => "{key_of(letter)}").join("") == "22233344455566677778889999"
+  expect alphabet.map(letter => "{slot_of(letter)}").join("") == "01201201201201201230120123"
+}
+
+test "an accented letter is dialed as the plain one" {
+  expect "ÉñøŁếƏßÆÞª٣".char_list().map(c => dialed_as(c) else "?").join(" ")
+    == "e n o l e e ss ae th a 3"
+}
+
+test "punctuation and separate accents aren't dialed" {
+  for character in " -'’ʻ&™\u{301}".chars { expect dialed_as(character) == "" }
+}
+
+test "a letter of another script has no key" {
+  for character in "王Жع".chars { expect dialed_as(character) is none }
+}
