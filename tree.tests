@@ -1,0 +1,63 @@
+// Each item of `entries` is the routes of one entry, with spaces between them.
+fn tree_of(entries: [Str]) -> Tree {
+  var builder = Builder.new()
+  for entry, routes in entries {
+    for route in routes.words() { builder.add(entry, keys_of(route)) }
+  }
+
+  builder.pack()
+}
+
+fn keys_of(digits: Str) -> List<Digit> { digits.bytes.map(digit => Digit(digit - '0')) }
+
+fn Tree.place_of(self, digits: Str) -> Place? {
+  var place = root
+  for key in keys_of(digits) { place = try @after(place, key) }
+  place
+}
+
+test "the format, worked by hand" {
+  expect tree_of(["234", "23567", "23"]).bytes == concat([
+    [5, 0x32, 0x30, 0x1c, 3, 1, 2, 2],  // 23, with children at 4 and 5, three entries, and entry 2
+    [0, 0],                             // 4, and entry 0
+    [4, 0x76, 1],                       // 5, then 67, and entry 1
+    [0; numbers.padding],
+  ])
+}
+
+test "an empty tree leads nowhere" {
+  tree = tree_of([])
+  expect tree.count(root) == 0 and tree.after(root, u8(each(0..10))) is none
+}
+
+test "an entry is counted once, however many of its routes pass" {
+  tree = tree_of(["2345 2346 2346 29", "2347"])
+  expect tree.count(root) == 2
+  expect tree.count(try tree.place_of("234")) == 2
+  expect tree.count(try tree.place_of("2346")) == 1
+}
+
+test "a fork doesn't separate entries that all take both ways" {
+  expect not tree_of(["234 256", "234 256"]).can_separate(root)
+  expect not tree_of(["2 234", "234"]).can_separate(root)
+  expect tree_of(["234 256", "234"]).can_separate(root)
+  expect tree_of(["23", "234"]).can_separate(root)
+}
+
+test "a label can be longer than its header's first byte can say" {
+  route = "1234567890".repeat(30)
+  tree = tree_of([route, route + "1"])
+  expect tree.count(try tree.place_of(route)) == 2
+  expect tree.count(try tree.place_of(route + "1")) == 1
+}
+
+test "every route of a tree with wide offsets and ids leads to its entry" {
+  routes = List.filled_by(20_000, i => (i * 7919).zero_pad(9))
+  tree = tree_of(routes.map(route => route[..]))
+  expect tree.size_in_bytes() > 1 << 16 and tree.count(root) == routes.size
+  for entry, route in routes {
+    var found = List<Int>()
+    tree.add_entries(try tree.place_of(route), edit found)
+    expect found == [entry]
+  }
+}
