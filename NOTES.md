@@ -10,3 +10,7 @@
 3. I get a menu as soon as my matches fit in one, or more digits couldn't separate them, and no sooner.
 4. I'm offered near misses only when nothing matches what I dialed, and they're all the entries that are one wrong digit away.
 5. A name is read back exactly as it was written.
+
+## Other rules
+- A Latin letter with an accent is dialed as the plain one. ß is "ss", æ is "ae" and þ is "th".
+- A name with a letter that has no key, such as 王, or with nothing to dial, is refused, and then nothing is packed.

@@ -4,39 +4,51 @@ part of tree
 
 const end_of_route: u8 = 10
 
-// `start` is where the route's keys are in the builder.
-type Route { start: Int, entry: Int }
+// `start` is where the route's keys are in the builder, and `number` is how many were added before
+// it.
+type Route { start: Int, entry: Int, number: Int }
 
 pub type Builder { keys: List<u8> = [], routes: List<Route> = [] }
 
 pub fn Builder.new() -> Builder { Builder {} }
 
-// Adds the route that dials `first` and then `second`. Entries have to come in ascending order.
-pub fn Builder.add(edit self, entry: Size, first: [Digit], second: [Digit] = []) {
+// Adds the route that dials `first` and then `second`, and returns its number. Entries have to come
+// in ascending order.
+pub fn Builder.add(edit self, entry: Size, first: [Digit], second: [Digit] = []) -> ignorable Size {
   require @routes.is_empty() or @routes[@routes.size - 1].entry <= entry
 
-  @routes.push(Route { start: @keys.size, entry })
+  number = @routes.size
+  @routes.push(Route { start: @keys.size, entry, number })
   for key in first { @keys.push(key) }
   for key in second { @keys.push(key) }
   @keys.push(end_of_route)
+  number
 }
 
-pub fn Builder.pack(take self) -> Tree {
+// Returns the tree, and for each route's number, the offset of the node where it ends.
+pub fn Builder.pack(take self) -> (Tree, List<Int>) {
   Builder { keys, routes } = take self
   id_width = numbers.width_of(routes.last()?.entry else 0)
   var sorted = routes
-  var packer = Packer { keys, id_width, spare: copy sorted }
+  var packer = Packer { keys, id_width, spare: copy sorted, ends: List.filled(sorted.size, 0) }
   _ = packer.pack_branch(edit sorted, 0)
 
   var bytes = take packer.reversed
   bytes.reverse()
+  ends = packer.ends.map(from_end => bytes.size - from_end)
   bytes.grow_by(numbers.padding, 0)
   bytes.shrink_to_fit()
-  Tree { bytes, id_width }
+  (Tree { bytes, id_width }, ends)
 }
 
 // A node needs its children's sizes and goes in front of them, so the tree is written backward.
-type Packer { keys: List<u8>, id_width: numbers.Width, spare: List<Route>, reversed: List<u8> = [] }
+type Packer {
+  keys: List<u8>,
+  id_width: numbers.Width,
+  spare: List<Route>,
+  ends: List<Int>,  // Each route's last node, as a distance from the end of the tree.
+  reversed: List<u8> = [],
+}
 
 // What a node needs to know of a child. `from_end` is its distance from the end of the tree.
 type Branch { from_end: Int, count: Int, can_separate: Bool }
@@ -72,6 +84,7 @@ fn Packer.pack_branch(edit self, edit routes: [Route], depth: Int) -> Branch {
   }
 
   @reversed[node_end..].reverse()
+  for route in own { @ends[route.number] = @reversed.size }
   Branch { from_end: @reversed.size, count, can_separate }
 }
 

@@ -81,6 +81,26 @@ pub fn Tree.add_entries(self, place: Place, edit entries: List<Int>) {
   }
 }
 
+// Returns the keys from the root to the end of the label of the node at an offset.
+pub fn Tree.route_to(self, target: Int) -> List<Digit> {
+  var keys = List<Digit>(), at = 0
+  loop {
+    node = @node(at)
+    for i in 0..node.label_size { keys.push(@label_key(node, i)) }
+    if at == target { return keys }
+
+    // Branches are contiguous, so the target is under the last child that doesn't start after it.
+    var rank = 0, later = node.children
+    while later & (later - 1) != 0 and @child(node, rank + 1) <= target {
+      rank += 1
+      later &= later - 1
+    }
+
+    keys.push(Digit(later.trailing_zeros()))
+    at = @child(node, rank)
+  }
+}
+
 fn Tree.add_own(self, node: Node, edit entries: List<Int>) {
   for i in 0..node.own_count {
     entries.push(numbers.load(@bytes, node.ids_at + i * @id_width, @id_width))

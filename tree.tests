@@ -5,7 +5,7 @@ fn tree_of(entries: [Str]) -> Tree {
     for route in routes.words() { builder.add(entry, keys_of(route)) }
   }
 
-  builder.pack()
+  builder.pack().0
 }
 
 fn keys_of(digits: Str) -> List<Digit> { digits.bytes.map(digit => Digit(digit - '0')) }
@@ -60,4 +60,11 @@ test "every route of a tree with wide offsets and ids leads to its entry" {
     tree.add_entries(try tree.place_of(route), edit found)
     expect found == [entry]
   }
+}
+
+test "a route's keys can be recovered from where it ends" (routes: List<List<Digit>>) {
+  var builder = Builder.new()
+  for entry, route in routes { builder.add(entry, route) }
+  (tree, ends) = builder.pack()
+  expect ends.map(end => tree.route_to(end)) == routes
 }

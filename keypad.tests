@@ -1,0 +1,37 @@
+test "names that share their keys keep their own spellings" {
+  directory = pack([
+    person("Ann", "Carr"),
+    person("Bom", "BASS"),
+    clinic("Ear, Nose & Throat", ["ENT"]),
+    person("José", "de la Peña"),
+    person("", "Sukarno"),
+  ])
+
+  expect List.filled_by(directory.size(), id => directory.name(id))
+    == ["Ann Carr", "Bom BASS", "Ear, Nose & Throat", "José de la Peña", "Sukarno"]
+  expect directory.entry(2) == clinic("Ear, Nose & Throat", ["ENT"])
+}
+
+test "every entry that can be dialed comes back as it was packed" (drawn: List<Entry>) {
+  entries = drawn.filter(entry => can_pack(entry))
+  directory = pack(entries)
+  expect List.filled_by(directory.size(), id => directory.entry(id)) == entries
+}
+
+fn can_pack(entry: Entry) -> Bool {
+  _ = pack([entry]) catch _ { return false }
+  true
+}
+
+test "a refusal says which entry is at fault, and why" {
+  expect pack([clinic("Eyes"), clinic("Feet", ["--"])]) fails BadName {
+    entry: 1,
+    flaw: :nothing_to_dial,
+  }
+
+  expect pack([person("Wei", "王")]) fails BadName { entry: 0, flaw: :no_key_for('王') }
+  expect "{BadName { entry: 3, flaw: :no_key_for('王') }}"
+    == "entry 3 has a name with 王, which no key stands for"
+}
+
+test "a directory can be empty" { expect pack([]).size() == 0 }
