@@ -2,9 +2,12 @@
 
 pub module
 
+part calls
+
+import ./letters
 import ./names { Names }
 import ./spelling { Spelling }
-import ./tree { Tree }
+import ./tree { Place, Tree }
 
 // Either :clinic(name) or :person(given name, surname). A person can be dialed in either order.
 pub type Name = spelling.Name

@@ -70,8 +70,28 @@ pub fn Tree.count(self, place: Place) -> Int { @node(place.node).count }
 // Whether some more digits would rule out some of those entries, and not all.
 pub fn Tree.can_separate(self, place: Place) -> Bool { @node(place.node).can_separate }
 
+// Returns the entries that have a route through any of the places, once each. Those with a route
+// that ends at one come first, and each group is in ascending order.
+pub fn Tree.entries(self, places: [Place]) -> List<Int> {
+  var ending = List<Int>(), all = List<Int>()
+  for place in places {
+    node = @node(place.node)
+    if place.passed == node.label_size { @add_own(node, edit ending) }
+    @add_branch(place, edit all)
+  }
+
+  all.sort()
+  all.dedup()
+  if ending.is_empty() { return all }
+
+  ending.sort()
+  ending.dedup()
+  all.retain(entry => ending.get(ending.partition_point(other => other < entry)) != entry)
+  ending + all
+}
+
 // Appends the entry of each route through this place, so an entry may be appended more than once.
-pub fn Tree.add_entries(self, place: Place, edit entries: List<Int>) {
+fn Tree.add_branch(self, place: Place, edit entries: List<Int>) {
   var at = place.node, unread = 1
   while unread > 0 {
     node = @node(at)

@@ -55,11 +55,7 @@ test "every route of a tree with wide offsets and ids leads to its entry" {
   routes = List.filled_by(20_000, i => (i * 7919).zero_pad(9))
   tree = tree_of(routes.map(route => route[..]))
   expect tree.size_in_bytes() > 1 << 16 and tree.count(root) == routes.size
-  for entry, route in routes {
-    var found = List<Int>()
-    tree.add_entries(try tree.place_of(route), edit found)
-    expect found == [entry]
-  }
+  for entry, route in routes { expect tree.entries([try tree.place_of(route)]) == [entry] }
 }
 
 test "a route's keys can be recovered from where it ends" (routes: List<List<Digit>>) {

@@ -1,0 +1,72 @@
+// Follows a caller's presses through a directory, and decides what the line does after each.
+part of keypad
+
+// From 0 to 9. The * and # keys are the host's to handle.
+pub type Digit = letters.Digit
+
+// The most entries that fit in a menu.
+pub type MenuSize = Int where it >= 1
+
+pub const default_menu_size = 5
+
+// What the line should do. A list has each entry's id once, and is never empty. Names that were
+// dialed to their last letter come first, and otherwise it's in the directory's order.
+pub type Answer = listen | menu(List<Int>) | no_match
+
+// One caller's progress. Any number of calls can share a directory.
+pub type Call { directory: read Directory, menu_size: MenuSize, place: Place? }
+
+pub fn Directory.start_call(self, menu_size: MenuSize = default_menu_size) -> Call {
+  Call { directory: self, menu_size, place: if @size() == 0 { none } else { tree.root } }
+}
+
+// `at` is the offset of a byte that isn't from 0 to 9.
+pub data NotADigit { at: Size }
+
+NotADigit is Shown {
+  fn text(self) -> Text { "byte {@at} of what was dialed isn't a digit" }
+}
+
+// Returns a call that has pressed these digits. It suits a host that keeps only the digits between
+// one press and the next.
+pub fn Directory.dial(self, digits: Str, menu_size: MenuSize = default_menu_size) -> Call
+    fails NotADigit {
+  from self
+
+  var call = @start_call(menu_size)
+  for at, byte in digits.bytes {
+    if not byte.is_digit() { fail NotADigit { at } }
+    call.advance(byte - '0')
+  }
+
+  call
+}
+
+// Takes one more digit, and says what to do now. A call can go on after any answer.
+pub fn Call.press(edit self, digit: Digit) -> Answer {
+  @advance(digit)
+  @answer()
+}
+
+fn Call.advance(edit self, digit: Digit) {
+  if @place is some(place) { @place = @directory.tree.after(place, digit) }
+}
+
+// Returns how many entries have a name that starts with exactly the digits so far.
+pub fn Call.match_count(self) -> Int {
+  if @place is some(place) { @directory.tree.count(place) } else { 0 }
+}
+
+// Says what to do after the digits so far.
+pub fn Call.answer(self) -> Answer {
+  place = @place else return :no_match
+  if @match_count() > @menu_size and @directory.tree.can_separate(place) { return :listen }
+  @finish()
+}
+
+// Says what to do if no more digits are coming, as after a # or a long pause. That's never :listen,
+// so the list may be longer than a menu. It's how to reach a name that starts many longer ones.
+pub fn Call.finish(self) -> Answer {
+  place = @place else return :no_match
+  :menu(@directory.tree.entries([place]))
+}
