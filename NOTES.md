@@ -15,3 +15,4 @@
 - A Latin letter with an accent is dialed as the plain one. ß is "ss", æ is "ae" and þ is "th".
 - A name with a letter that has no key, such as 王, or with nothing to dial, is refused, and then nothing is packed.
 - Digits match the start of a name. A clinic's later words and a person's middle names only start a match if they're given as aliases.
+- A wrong digit is one key pressed in place of another. A missing, extra or swapped digit isn't forgiven.

@@ -11,13 +11,25 @@ pub const default_menu_size = 5
 
 // What the line should do. A list has each entry's id once, and is never empty. Names that were
 // dialed to their last letter come first, and otherwise it's in the directory's order.
-pub type Answer = listen | menu(List<Int>) | no_match
+pub type Answer =
+  | listen                  // Wait for another digit.
+  | menu(List<Int>)         // These entries match exactly.
+  | near_misses(List<Int>)  // None does, but these would if one digit were different.
+  | no_match                // No entry is even that close, whatever is dialed next.
+
+// Where the digits lead, or if that's nowhere, each place that they'd lead with one of them
+// changed.
+type Position = exact(Place) | astray(List<Place>)
 
 // One caller's progress. Any number of calls can share a directory.
-pub type Call { directory: read Directory, menu_size: MenuSize, place: Place? }
+pub type Call { directory: read Directory, menu_size: MenuSize, position: Position }
 
 pub fn Directory.start_call(self, menu_size: MenuSize = default_menu_size) -> Call {
-  Call { directory: self, menu_size, place: if @size() == 0 { none } else { tree.root } }
+  Call {
+    directory: self,
+    menu_size,
+    position: if @size() == 0 { :astray([]) } else { :exact(tree.root) },
+  }
 }
 
 // `at` is the offset of a byte that isn't from 0 to 9.
@@ -49,24 +61,38 @@ pub fn Call.press(edit self, digit: Digit) -> Answer {
 }
 
 fn Call.advance(edit self, digit: Digit) {
-  if @place is some(place) { @place = @directory.tree.after(place, digit) }
+  tree = @directory.tree
+  @position = match @position {
+    :exact(place) if tree.after(place, digit) is some(next) => :exact(next)
+
+    // Near misses cost nothing until now, and the tree knows the earlier digits.
+    :exact(place) => :astray(near.places(tree, tree.keys_to(place) + [digit]))
+    :astray(places) => :astray(near.after(tree, places, digit))
+  }
 }
 
 // Returns how many entries have a name that starts with exactly the digits so far.
 pub fn Call.match_count(self) -> Int {
-  if @place is some(place) { @directory.tree.count(place) } else { 0 }
+  if @position is :exact(place) { @directory.tree.count(place) } else { 0 }
 }
 
 // Says what to do after the digits so far.
 pub fn Call.answer(self) -> Answer {
-  place = @place else return :no_match
-  if @match_count() > @menu_size and @directory.tree.can_separate(place) { return :listen }
-  @finish()
+  tree = @directory.tree
+  should_listen = match @position {
+    :exact(place) => tree.count(place) > @menu_size and tree.can_separate(place)
+    :astray(places) => near.should_listen(tree, places, @menu_size)
+  }
+
+  if should_listen { :listen } else { @finish() }
 }
 
 // Says what to do if no more digits are coming, as after a # or a long pause. That's never :listen,
 // so the list may be longer than a menu. It's how to reach a name that starts many longer ones.
 pub fn Call.finish(self) -> Answer {
-  place = @place else return :no_match
-  :menu(@directory.tree.entries([place]))
+  match @position {
+    :exact(place) => :menu(@directory.tree.entries([place]))
+    :astray(places) if places.is_empty() => :no_match
+    :astray(places) => :near_misses(@directory.tree.entries(places))
+  }
 }

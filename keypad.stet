@@ -6,6 +6,7 @@ part calls
 
 import ./letters
 import ./names { Names }
+import ./near
 import ./spelling { Spelling }
 import ./tree { Place, Tree }
 

@@ -64,6 +64,23 @@ pub fn Tree.after(self, place: Place, key: Digit) -> Place? {
   Place { node: @child(node, (node.children & (bit - 1)).count_ones()), passed: 0 }
 }
 
+// Returns a bit for each key that leads on from this place.
+pub fn Tree.next_keys(self, place: Place) -> u16 {
+  node = @node(place.node)
+  if place.passed < node.label_size {
+    u16(1) << @label_key(node, place.passed)
+  } else {
+    node.children
+  }
+}
+
+// Returns the keys that lead from the root to this place.
+pub fn Tree.keys_to(self, place: Place) -> List<Digit> {
+  var keys = @route_to(place.node)
+  keys.truncate(keys.size - @node(place.node).label_size + place.passed)
+  keys
+}
+
 // Returns how many different entries have a route through this place.
 pub fn Tree.count(self, place: Place) -> Int { @node(place.node).count }
 
