@@ -1,0 +1,112 @@
+// Checks the rules in NOTES.md on many directories.
+import keypad { Answer, Digit, Directory, Entry, Name }
+import random
+
+import ./model { Model, spellings_of }
+
+// Presses each digit, and compares everything that a call can say with the model.
+fn check_call(directory: Directory, model: Model, digits: Str, menu_size: Int) {
+  var call = directory.start_call(menu_size)
+  expect call.answer() == model.answer("", menu_size)
+  for at, byte in digits.bytes {
+    dialed = digits[..at + 1]
+    expect call.press(Digit(byte - '0')) == model.answer(dialed, menu_size)
+    expect call.finish() == model.finish(dialed)
+    expect call.match_count() == model.matches(dialed, 0).size
+  }
+
+  expect directory.dial(digits, menu_size).answer() == call.answer()
+}
+
+// With short words on so few keys, names often share digits, start each other or are the same.
+fn crowded_word(edit rng: random.Rng) -> Text {
+  var word = ""
+  for _ in 0..=rng.below(3) { word.push("aBdEz0".bytes[rng.below(6)]) }
+  word
+}
+
+fn crowded_name(edit rng: random.Rng) -> Name {
+  first = crowded_word(edit rng)
+  if rng.chance(0.5) { :clinic(first) } else { :person(first, crowded_word(edit rng)) }
+}
+
+fn crowded_entries(edit rng: random.Rng, count: Int) -> List<Entry> {
+  var entries = List<Entry>()
+  for _ in 0..count {
+    name = crowded_name(edit rng)
+    aliases = List.filled_by(rng.below(3), _ => crowded_name(edit rng))
+
+    // Some entries share all the names of an earlier one.
+    if rng.chance(0.3) and rng.choice(entries) is some(twin) {
+      entries.push(
+        if rng.chance(0.5) { twin } else { Entry { ..twin, aliases: twin.aliases + [name] } }
+      )
+    } else {
+      entries.push(Entry { name, aliases })
+    }
+  }
+
+  entries
+}
+
+test "calls agree with the model in crowded directories" (seed: u32) {
+  var rng = random.new(seed)
+  entries = crowded_entries(edit rng, rng.below(14))
+  directory = keypad.pack(entries)
+  model = Model(entries)
+  for _ in 0..5 {
+    digits = List.filled_by(6, _ => "{"2223339901".char_list()[rng.below(10)]}").join("")
+    check_call(directory, model, digits, 1 + rng.below(4))
+  }
+}
+
+test "calls agree with the model in every directory of two entries with two short names" {
+  set_time_limit(120s)
+  words = ["a", "d", "aa", "ad", "da"]
+  entries = [keypad.clinic(each(words), [each(words)]), keypad.clinic(each(words), [each(words)])]
+
+  directory = keypad.pack(entries)
+  model = Model(entries)
+  for first in 1..=3 {
+    for second in 1..=3 { check_call(directory, model, "{first}{second}2", 1) }
+  }
+}
+
+// The next two don't use the model's rules. They ask only whether a caller is well served.
+
+fn offered(answer: Answer) -> List<Int> {
+  match answer {
+    :menu(ids) | :near_misses(ids) => ids
+    :listen | :no_match => []
+  }
+}
+
+test "whoever spells a name is never offered a list without it, or with a repeat" (seed: u32) {
+  var rng = random.new(seed)
+  entries = crowded_entries(edit rng, 20)
+  directory = keypad.pack(entries)
+  for id, entry in entries {
+    for digits in spellings_of(entry) {
+      var call = directory.start_call(2)
+      for byte in digits.bytes {
+        answer = call.press(Digit(byte - '0'))
+        expect answer is :listen or (answer is :menu(ids) and ids.count(other => other == id) == 1)
+      }
+
+      expect offered(call.finish()).has(id)
+    }
+  }
+}
+
+test "one slip never leaves a caller with nothing" (seed: u32) {
+  var rng = random.new(seed)
+  entries = crowded_entries(edit rng, 20)
+  directory = keypad.pack(entries)
+  for id, entry in entries {
+    for digits in spellings_of(entry) {
+      at = rng.below(digits.size)
+      call = directory.dial("{digits[..at]}{rng.below(10)}{digits[at + 1..]}")
+      expect call.match_count() > 0 or offered(call.finish()).count(other => other == id) == 1
+    }
+  }
+}
