@@ -62,12 +62,14 @@ pub fn Call.press(edit self, digit: Digit) -> Answer {
 
 fn Call.advance(edit self, digit: Digit) {
   tree = @directory.tree
-  @position = match @position {
-    :exact(place) if tree.after(place, digit) is some(next) => :exact(next)
-
-    // Near misses cost nothing until now, and the tree knows the earlier digits.
-    :exact(place) => :astray(near.places(tree, tree.keys_to(place) + [digit]))
-    :astray(places) => :astray(near.after(tree, places, digit))
+  match edit @position {
+    :exact(place) => if tree.after(place, digit) is some(next) {
+      place = next
+    } else {
+      // Near misses cost nothing until now, and the tree knows the earlier digits.
+      @position = :astray(near.places(tree, tree.keys_to(place) + [digit]))
+    }
+    :astray(places) => near.advance(tree, edit places, digit)
   }
 }
 

@@ -7,9 +7,12 @@ import ./tree { Place, Tree, root }
 pub fn places(tree: Tree, digits: [Digit]) -> List<Place> {
   var found = List<Place>(), exact = root
   for at, digit in digits {
-    each_key(tree.next_keys(exact) & ~(u16(1) << digit), other => {
+    var others = tree.next_keys(exact) & ~(u16(1) << digit)
+    while others != 0 {
+      other = Digit(others.trailing_zeros())
       if follow(tree, exact, other, digits[at + 1..]) is some(place) { found.push(place) }
-    })
+      others &= others - 1
+    }
 
     exact = tree.after(exact, digit) else break
   }
@@ -23,9 +26,15 @@ fn follow(tree: Tree, start: Place, first: Digit, rest: [Digit]) -> Place? {
   place
 }
 
-// Returns where one more digit leads from each of the places.
-pub fn after(tree: Tree, starts: [Place], digit: Digit) -> List<Place> {
-  starts.filter_map(place => tree.after(place, digit))
+// Moves each place on by one digit, and drops those from which it leads nowhere.
+pub fn advance(tree: Tree, edit group: List<Place>, digit: Digit) {
+  var kept = 0
+  for i in 0..group.size {
+    group[kept] = tree.after(group[i], digit) else continue
+    kept += 1
+  }
+
+  group.truncate(kept)
 }
 
 // Whether the places have too many entries for a menu, and more digits could separate them.
@@ -48,21 +57,22 @@ pub fn should_listen(tree: Tree, group: [Place], menu_size: Int) -> Bool {
 // Whether some more digits would leave at least one entry, and fewer than `count`. A digit never
 // adds entries, so it's enough to count them where no more can be dialed.
 fn can_narrow(tree: Tree, start: [Place], count: Int) -> Bool {
-  var pending: List<List<Place>> = [copy start]
-  while pending.pop() is some(group) {
+  // The first such end is usually enough, so a fork's other keys aren't followed until they're due.
+  var forks = List<Fork>(), group = copy start
+  loop {
     var keys = u16(0)
     for place in group { keys |= tree.next_keys(place) }
-    if keys == 0 and tree.entries(group).size < count { return true }
-    each_key(keys, key => pending.push(after(tree, group, key)))
-  }
+    if keys == 0 {
+      if tree.entries(group).size < count { return true }
+      fork = forks.pop() else return false
+      keys = fork.keys_left
+      group = fork.group
+    }
 
-  false
-}
-
-inline fn each_key(keys: u16, visit: fn(Digit)) {
-  var left = keys
-  while left != 0 {
-    visit(Digit(left.trailing_zeros()))
-    left &= left - 1
+    keys_left = keys & (keys - 1)
+    if keys_left != 0 { forks.push(Fork { group, keys_left }) }
+    advance(tree, edit group, Digit(keys.trailing_zeros()))
   }
 }
+
+type Fork { group: List<Place>, keys_left: u16 }

@@ -121,6 +121,7 @@ fn Tree.add_branch(self, place: Place, edit entries: List<Int>) {
 // Returns the keys from the root to the end of the label of the node at an offset.
 pub fn Tree.route_to(self, target: Int) -> List<Digit> {
   var keys = List<Digit>(), at = 0
+  keys.reserve(32)  // Most names are shorter.
   loop {
     node = @node(at)
     for i in 0..node.label_size { keys.push(@label_key(node, i)) }
