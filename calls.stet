@@ -56,6 +56,9 @@ pub fn Directory.dial(self, digits: Str, menu_size: MenuSize = default_menu_size
 
 // Takes one more digit, and says what to do now. A call can go on after any answer.
 pub fn Call.press(edit self, digit: Digit) -> Answer {
+  claim if @match_count() > 0 { result is :menu(_) | :listen }
+  claim if 0 < @match_count() <= @menu_size { result is :menu(_) }
+
   @advance(digit)
   @answer()
 }
@@ -80,6 +83,14 @@ pub fn Call.match_count(self) -> Int {
 
 // Says what to do after the digits so far.
 pub fn Call.answer(self) -> Answer {
+  claim if @position is :exact(place) {
+    (result is :menu(_))
+      == (@match_count() <= @menu_size or not @directory.tree.can_separate(place))
+  }
+
+  // A caller who matches someone is never offered a guess or turned away.
+  claim if @match_count() > 0 { result is :menu(_) | :listen }
+
   tree = @directory.tree
   should_listen = match @position {
     :exact(place) => tree.count(place) > @menu_size and tree.can_separate(place)
@@ -92,6 +103,9 @@ pub fn Call.answer(self) -> Answer {
 // Says what to do if no more digits are coming, as after a # or a long pause. That's never :listen,
 // so the list may be longer than a menu. It's how to reach a name that starts many longer ones.
 pub fn Call.finish(self) -> Answer {
+  claim result is not :listen
+  claim if @match_count() > 0 { result is :menu(_) }
+
   match @position {
     :exact(place) => :menu(@directory.tree.entries([place]))
     :astray(places) if places.is_empty() => :no_match
