@@ -41,6 +41,7 @@ fn Names.read_name(self, tree: Tree, edit at: Int) -> Name {
   slots = @records[at..at + keys.size.ceil_div(4)]
   at += slots.size
   spelling.join(keys, slots, @shapes[shape_at..shape_at + shape_size])
+    else panic("the parts of a name were stored together")
 }
 
 // A name whose record can't be written yet, because the tree hasn't been packed.

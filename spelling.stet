@@ -81,26 +81,25 @@ fn Spelling.add_key(edit self, key: Digit, slot: Slot) {
   @keys.push(key)
 }
 
-// Returns the name that was split into these parts.
-pub fn join(keys: [Digit], slots: [u8], shape: [u8]) -> Name {
+// Returns the name that was split into these parts, or none if they don't fit together.
+pub fn join(keys: [Digit], slots: [u8], shape: [u8]) -> Name? {
   var given: Text? = none, text = List<u8>(), at = 0
   text.reserve(shape.size)
   for mark in shape {
     match mark {
       'A' | 'a' => {
-        letter = letters.letter_at(keys[at], (slots[at / 4] >> (at % 4 * 2)) & 3)
+        slot = ((try slots.get(at / 4)) >> (at % 4 * 2)) & 3
+        letter = try letters.Letter.of(letters.letter_at(try keys.get(at), slot))
         text.push(letter - 'a' + mark)
         at += 1
       }
       spelling.unprinted_key => at += 1
-      spelling.surname_follows => given = to_text(text.take())
+      spelling.surname_follows => given = try text.take().into_text()
       else => text.push(mark)
     }
   }
 
-  if take given is some(first) { :person(first, to_text(text)) } else { :clinic(to_text(text)) }
-}
-
-fn to_text(take bytes: List<u8>) -> Text {
-  bytes.into_text() else panic("a shape keeps each character whole")
+  if at != keys.size { return none }
+  last = try text.into_text()
+  if take given is some(first) { :person(first, last) } else { :clinic(last) }
 }

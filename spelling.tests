@@ -4,7 +4,7 @@ fn split(name: Name) -> Spelling {
   spelling
 }
 
-fn rejoined(spelling: Spelling) -> Name { join(spelling.keys, spelling.slots, spelling.shape) }
+fn rejoined(spelling: Spelling) -> Name? { join(spelling.keys, spelling.slots, spelling.shape) }
 
 test "the parts of a name, worked by hand" {
   spelling = split(:person("Liz", "O'Bé"))
@@ -45,4 +45,9 @@ test "any name that's accepted comes back, whatever was split before it" (names:
     spelling.split(name) catch _ { continue }
     expect rejoined(spelling) == name
   }
+}
+
+test "parts that don't fit together give no name" {
+  expect join([], [0], "A") is none and join([2], [], "A") is none and join([2], [0], "") is none
+  expect join([1], [0], "A") is none and join([2], [0], [0xa4, 'a']) is none
 }
