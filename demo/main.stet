@@ -38,7 +38,7 @@ fn main() -> u8 {
   directory = keypad.pack(lakeside_health())
   given = Env.args().map(argument => "{argument}")
   for dialed in if given.is_empty() { sample_calls.map(call => "{call}") } else { given } {
-    if not dialed.trim_suffix("#").bytes.all(byte => byte.is_digit()) {
+    if not is_call(dialed) {
       Log.line("A call is digits, with an optional # at the end, as in 393#.")
       return 2
     }
@@ -49,7 +49,11 @@ fn main() -> u8 {
   0
 }
 
+fn is_call(dialed: Str) -> Bool { dialed.trim_suffix("#").bytes.all(byte => byte.is_digit()) }
+
 fn play(directory: Directory, dialed: Str) {
+  require is_call(dialed)
+
   Console.print("A caller dials {dialed}")
   var call = directory.start_call(menu_size: 3)
   for key in dialed.bytes {
