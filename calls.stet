@@ -57,7 +57,7 @@ pub fn Directory.dial(self, digits: Str, menu_size: MenuSize = default_menu_size
 // Takes one more digit, and says what to do now. A call can go on after any answer.
 pub fn Call.press(edit self, digit: Digit) -> Answer {
   claim if @match_count() > 0 { result is :menu(_) | :listen }
-  claim if 0 < @match_count() <= @menu_size { result is :menu(_) }
+  claim (result is :menu(_)) == @is_menu_due()
 
   @advance(digit)
   @answer()
@@ -83,10 +83,7 @@ pub fn Call.match_count(self) -> Int {
 
 // Says what to do after the digits so far.
 pub fn Call.answer(self) -> Answer {
-  claim if @position is :exact(place) {
-    (result is :menu(_))
-      == (@match_count() <= @menu_size or not @directory.tree.can_separate(place))
-  }
+  claim (result is :menu(_)) == @is_menu_due()
 
   // A caller who matches someone is never offered a guess or turned away.
   claim if @match_count() > 0 { result is :menu(_) | :listen }
@@ -98,6 +95,12 @@ pub fn Call.answer(self) -> Answer {
   }
 
   if should_listen { :listen } else { @finish() }
+}
+
+// Whether the exact matches fit in a menu, or more digits couldn't separate them.
+spec fn Call.is_menu_due(self) -> Bool {
+  @position is :exact(place)
+    and (@directory.tree.count(place) <= @menu_size or not @directory.tree.can_separate(place))
 }
 
 // Says what to do if no more digits are coming, as after a # or a long pause. That's never :listen,
