@@ -19,12 +19,23 @@ fn ways_to_dial(name: Name) -> List<Text> {
 
 const keys: [Str; 10] = ["0", "1", "2abc", "3def", "4ghi", "5jkl", "6mno", "7pqrs", "8tuv", "9wxyz"]
 
-// The model only knows ASCII.
+// The model only knows these letters and digits beyond ASCII, and skips any other character.
+const plain_forms: List<(Text, Text)> = [
+  ("é", "e"),
+  ("É", "e"),
+  ("ñ", "n"),
+  ("Ł", "l"),
+  ("ữ", "u"),
+  ("ß", "ss"),
+  ("Æ", "ae"),
+  ("þ", "th"),
+  ("𝟕", "7"),
+]
+
 fn digits_for(text: Str) -> Text {
-  text.lower_ascii().bytes
-    .filter_map(c => keys.find_where(key => key.has(c)))
-    .map(n => "{n}")
-    .join("")
+  var plain = text.lower_ascii()
+  for (written, dialed) in plain_forms { plain = plain.replace(written, dialed) }
+  plain.bytes.filter_map(c => keys.find_where(key => key.has(c))).map(n => "{n}").join("")
 }
 
 fn starts_with(spelling: Str, dialed: Str, wrong_digits: Int) -> Bool {

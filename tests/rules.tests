@@ -72,6 +72,66 @@ test "calls agree with the model in every directory of two entries with two shor
   }
 }
 
+// These reach all ten keys, and have characters of every size that take no key, one or two.
+const varied_characters = "aBdEgIjLmOpSuVwZ019éÉñŁữßÆþ𝟕 -'’.&ʻ\u{301}"
+
+// It may be empty, or have nothing to dial.
+fn varied_word(edit rng: random.Rng) -> Text {
+  characters = varied_characters.char_list()
+  var word = ""
+  for _ in 0..rng.below(5) { word.push_char(characters[rng.below(characters.size)]) }
+  word
+}
+
+fn varied_name(edit rng: random.Rng, words: [Text]) -> Name {
+  loop {
+    (first, second) = (words[rng.below(words.size)], words[rng.below(words.size)])
+    name: Name = if rng.chance(0.3) { :clinic("{first} {second}") } else { :person(first, second) }
+    if not spellings_of(Entry { name }).has("") { return name }
+  }
+}
+
+// The names are drawn from a few words, so that many of them overlap.
+fn varied_entries(edit rng: random.Rng, count: Int) -> List<Entry> {
+  words = List.filled_by(2 + count / 8, _ => varied_word(edit rng)) + ["", "-", "Ng"]
+  List.filled_by(count, _ => Entry {
+    name: varied_name(edit rng, words),
+    aliases: List.filled_by(rng.below(3), _ => varied_name(edit rng, words)),
+  })
+}
+
+// Dials some names to one digit past their end, with no wrong digit, and then one, and then two.
+fn check_varied_directory(edit rng: random.Rng, size: Int) {
+  entries = varied_entries(edit rng, size)
+  directory = keypad.pack(entries)
+  for id, entry in entries { expect directory.entry(id) == entry }
+
+  model = Model(entries)
+  for slips in 0..3 {
+    ways = spellings_of(entries[rng.below(size)])
+    var digits = "{ways[rng.below(ways.size)]}{rng.below(10)}"
+    for _ in 0..slips {
+      at = rng.below(digits.size)
+      digits = "{digits[..at]}{rng.below(10)}{digits[at + 1..]}"
+    }
+
+    check_call(directory, model, digits, 1 + rng.below(9))
+  }
+}
+
+test "calls agree with the model on accents, punctuation and missing names" (seed: u32) {
+  var rng = random.new(seed)
+  check_varied_directory(edit rng, 1 + rng.below(40))
+}
+
+// A count needs a second byte from 128 entries on, and an id from 257.
+test "calls agree with the model where counts and ids outgrow a byte" {
+  set_time_limit(120s)
+  size = each(127, 128, 256, 257, 1000)
+  var rng = random.new(u32(size * 4 + each(0..4)))
+  check_varied_directory(edit rng, size)
+}
+
 // The next two don't use the model's rules. They ask only whether a caller is well served.
 
 fn offered(answer: Answer) -> List<Int> {
