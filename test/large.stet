@@ -1,7 +1,9 @@
 // Tries the built package on a directory far larger than a health system's, and on extreme shapes.
-import keypad { Entry, clinic, person }
+import keypad { Digit, Directory, Entry, clinic, person }
+import random
 
 import /bench/invented
+import ./support/phone_book { PhoneBook }
 
 data Wrong { what: Text }
 
@@ -24,6 +26,37 @@ fn many_entries() {
     check(directory.dial(digits).finish() is :menu(ids) and ids.has(id), "dialing entry {id}")
     slipped = directory.dial("{digits[..2]}0{digits[3..]}").finish()
     check(slipped is :near_misses(near) and near.has(id), "a slip in dialing entry {id}")
+  }
+
+  compare_calls(directory, entries)
+}
+
+// Dials every name of some entries in each order, both correctly and with a slip, and compares all
+// that a call says with the phone book.
+fn compare_calls(directory: Directory, entries: [Entry]) {
+  book = PhoneBook(entries)
+  var rng = random.new(1), compared = Set<Text>()
+  for id in 0..entries.size by 199 {
+    for digits in phone_book.ways_to_dial(entries[id]) {
+      at = rng.below(digits.size)
+      slipped = "{digits[..at]}{rng.below(10)}{digits[at + 1..]}"
+      compare_call(directory, book, "{digits}{rng.below(10)}", edit compared)
+      compare_call(directory, book, slipped, edit compared)
+    }
+  }
+}
+
+// Calls share their first digits, whose lists are huge, so each string is only compared once.
+fn compare_call(directory: Directory, book: PhoneBook, digits: Str, edit compared: Set<Text>) {
+  var call = directory.start_call()
+  for at, byte in digits.bytes {
+    dialed = digits[..=at]
+    answer = call.press(Digit(byte - '0'))
+    if not compared.add(dialed) { continue }
+    expected = book.expected(dialed, keypad.default_menu_size)
+    check(answer == expected.answer, "the answer to {dialed}")
+    check(call.match_count() == expected.match_count, "the count for {dialed}")
+    check(call.finish() == expected.finish, "the list for {dialed}#")
   }
 }
 

@@ -1,0 +1,96 @@
+// Says what a call should answer, from a sorted list of every way to dial every name. It shares no
+// logic with the package, and unlike tests/model.tests, it's quick enough for a million entries.
+import keypad { Answer, Entry, Name }
+
+import /bench/invented
+
+type Line { digits: Text, id: Int }
+
+pub type PhoneBook { lines: List<Line> }
+
+pub fn PhoneBook.new(entries: [Entry]) -> PhoneBook {
+  var lines = List<Line>()
+  for id, entry in entries {
+    for digits in ways_to_dial(entry) { lines.push(Line { digits, id }) }
+  }
+
+  lines.sort_with((a, b) => a.digits < b.digits)
+  PhoneBook { lines }
+}
+
+pub fn ways_to_dial(entry: Entry) -> List<Text> {
+  var ways = List<Text>()
+  for name in [entry.name] + entry.aliases {
+    ways.push(invented.digits_of(name))
+    if name is :person(given, surname) {
+      ways.push(invented.digits_of(Name.person(surname, given)))
+    }
+  }
+
+  ways
+}
+
+fn PhoneBook.starting_with(self, digits: Str) -> [Line] {
+  from self
+
+  rest = @lines[@lines.partition_point(line => line.digits < digits)..]
+  rest[..rest.partition_point(line => line.digits.starts_with(digits))]
+}
+
+// Returns the digits if they start a name, or else each change of one digit that does.
+fn PhoneBook.readings(self, dialed: Str) -> List<Text> {
+  if not @starting_with(dialed).is_empty() { return [dialed] }
+
+  var readings = List<Text>()
+  for at in 0..dialed.size {
+    for digit in 0..10 { readings.push("{dialed[..at]}{digit}{dialed[at + 1..]}") }
+  }
+
+  readings.filter(reading => not @starting_with(reading).is_empty())
+}
+
+fn PhoneBook.matches(self, readings: [Text], more: Str) -> List<Int> {
+  var ids = readings.flat_map(reading => @starting_with(reading + more).map(line => line.id))
+  ids.sort()
+  ids.dedup()
+  ids
+}
+
+// Tries spelling each matching name to its end.
+fn PhoneBook.can_separate(self, readings: [Text], count: Int) -> Bool {
+  readings.any(reading => {
+    @starting_with(reading)
+      .any(line => @matches(readings, line.digits[reading.size..]).size < count)
+  })
+}
+
+pub data Expected { match_count: Int, answer: Answer, finish: Answer }
+
+pub fn PhoneBook.expected(self, dialed: Str, menu_size: Int) -> Expected {
+  readings = @readings(dialed)
+  var in_full = Set<Int>()
+  for reading in readings {
+    for line in @starting_with(reading) {
+      if line.digits != reading { break }
+      in_full.add(line.id)
+    }
+  }
+
+  all = @matches(readings, "")
+  ids = all.filter(id => in_full.has(id)) + all.filter(id => not in_full.has(id))
+  is_exact = readings.has(dialed)
+  finish: Answer = if ids.is_empty() {
+    :no_match
+  } else if is_exact {
+    :menu(ids)
+  } else {
+    :near_misses(ids)
+  }
+
+  should_listen = ids.size > menu_size and @can_separate(readings, ids.size)
+  Expected {
+    match_count: if is_exact { ids.size } else { 0 },
+    answer: if should_listen { :listen } else { finish },
+    finish,
+  }
+}
