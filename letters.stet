@@ -47,6 +47,10 @@ spec fn is_printed_on(letter: u8, key: u8) -> Bool {
 // Returns the lower-case letters and digits that a caller dials for a character, such as "e" for É,
 // "ss" for ß and nothing for punctuation. Returns none for a letter that no key stands for.
 pub fn dialed_as(character: Char) -> Text? {
+  claim if result is some(dialed) {
+    every byte in dialed.bytes { byte is 'a'..='z' | '0'..='9' }
+  }
+
   // Modifier letters, such as the ʻ in Keʻala, look like punctuation to a caller.
   is_letter = unicode.is_letter(character) and unicode.category(character) != :modifier_letter
   if not is_letter and not unicode.is_digit(character) { return "" }
@@ -57,4 +61,18 @@ pub fn dialed_as(character: Char) -> Text? {
   }
 
   if plain.is_empty() { none } else { plain }
+}
+
+// The key for a lower-case letter or a digit.
+pub spec fn key_for(byte: u8) -> Digit {
+  if byte is 'a'..='z' { key_of(byte) } else if byte is '0'..='9' { byte - '0' } else { 0 }
+}
+
+// The keys that a caller presses for a character, or none if it's a letter that has no key.
+pub spec fn keys_for(character: Char) -> List<Digit>? {
+  match character {
+    'a'..='z' | 'A'..='Z' => [key_for(u8(Int(character)).lower_ascii())]
+    ' ' => []
+    else => (try dialed_as(character)).bytes.map(byte => key_for(byte))
+  }
 }

@@ -5,6 +5,8 @@
 //   shape  the name with its letters blanked out, such as "Aaa A'Aaaa" for Ann O'Neil
 //
 // The shape has the capitals, spaces and accents. Many names share one, so it costs little.
+part proofs/spelling
+
 import ./letters { Digit, Slot }
 
 // A person has a given name and then a surname, and can be dialed with either one first.
@@ -12,6 +14,35 @@ pub type Name = clinic(Text) | person(Text, Text)
 
 // Why a name can't be dialed.
 pub type Flaw = no_key_for(Char) | nothing_to_dial
+
+// The keys that a caller presses to spell some text.
+pub spec fn keys_of(text: Str) -> [Digit] {
+  text.char_list().flat_map(character => letters.keys_for(character) else [])
+}
+
+// Whether all of a name's letters have keys, and there's at least one key to press.
+pub spec fn can_be_dialed(name: Name) -> Bool {
+  match name {
+    :clinic(text) => has_keys(text) and keys_of(text).size > 0
+    :person(given, surname) =>
+      has_keys(given) and has_keys(surname) and keys_of(given).size + keys_of(surname).size > 0
+  }
+}
+
+spec fn has_keys(text: Str) -> Bool {
+  every character in text.char_list() { letters.keys_for(character) is not none }
+}
+
+// Whether these are the parts of that name.
+pub spec fn spells(keys: [Digit], slots: [u8], shape: [u8], name: Name) -> Bool {
+  opaque
+
+  whole = reading(keys, slots, shape)
+  whole.is_sound and whole.used == keys.size and slots.size == (keys.size + 3) / 4 and match name {
+    :clinic(text) => whole.given is none and whole.text == text.bytes
+    :person(given, surname) => whole.given == given.bytes and whole.text == surname.bytes
+  }
+}
 
 // In a shape, A and a stand for a letter of that case. Apart from those and these two, which can't
 // appear in UTF-8, a byte stands for itself.
@@ -29,7 +60,16 @@ pub fn Spelling.new() -> Spelling { Spelling {} }
 
 // Replaces the parts with those of another name, and reuses their memory.
 pub fn Spelling.split(edit self, name: Name) fails Flaw {
-  tested claim if succeeds { join(@keys, @slots, @shape) == name }
+  claim succeeds == can_be_dialed(name)
+  claim if succeeds { spells(@keys, @slots, @shape, name) }
+  claim if succeeds { join(@keys, @slots, @shape) == name }
+  claim if succeeds {
+    match name {
+      :clinic(text) => @keys == keys_of(text) and @surname_at == 0
+      :person(given, surname) =>
+        @keys == keys_of(given) + keys_of(surname) and @surname_at == keys_of(given).size
+    }
+  }
 
   @keys.clear()
   @slots.clear()
@@ -49,11 +89,21 @@ pub fn Spelling.split(edit self, name: Name) fails Flaw {
 }
 
 fn Spelling.add_text(edit self, text: Str) fails Flaw {
+  proved require @is_in_step()
+  claim succeeds == has_keys(text)
+  claim if succeeds { @extends(old self, text) }
+  claim if succeeds { @keys == old @keys + keys_of(text) }
+
   for character in text.chars {
+    invariant @is_in_step() and @reading().given == (old self).reading().given
+    invariant @reading().text + _rest.bytes == (old self).reading().text + text.bytes
+    invariant has_keys(_rest) == has_keys(text)
+    invariant @keys + keys_of(_rest) == old @keys + keys_of(text)
+
     match character {
       'a'..='z' | 'A'..='Z' => {
-        @shape.push(if character is 'a'..='z' { 'a' } else { 'A' })
         @add_letter(u8(Int(character)).lower_ascii())
+        @shape.push(if character is 'a'..='z' { 'a' } else { 'A' })
       }
       ' ' => @shape.push(' ')
       else => @add_unusual(character)
@@ -62,30 +112,60 @@ fn Spelling.add_text(edit self, text: Str) fails Flaw {
 }
 
 fn Spelling.add_unusual(edit self, character: Char) fails Flaw {
+  proved require @is_in_step() and character is not 'a'..='z' | 'A'..='Z' | ' '
+  claim fails == (letters.keys_for(character) is none)
+  claim if succeeds { @extends(old self, "{character}") }
+  claim if succeeds { @keys == old @keys + (letters.keys_for(character) else []) }
+
   dialed = letters.dialed_as(character) else fail :no_key_for(character)
+  proof other_bytes_are_copied(@keys, @slots, @shape, "{character}")
   @shape.extend("{character}")
-  for byte in dialed.bytes {
-    @shape.push(unprinted_key)
+  for at, byte in dialed.bytes {
+    invariant @extends(old self, "{character}")
+    invariant @keys == old @keys + dialed.bytes[..at].map(done => letters.key_for(done))
+
     if byte.is_digit() { @add_key(byte - '0', 0) } else { @add_letter(byte) }
+    @shape.push(unprinted_key)
   }
 }
 
 fn Spelling.add_letter(edit self, letter: letters.Letter) {
+  proved require @is_in_step()
+
   @add_key(letters.key_of(letter), letters.slot_of(letter))
 }
 
 fn Spelling.add_key(edit self, key: Digit, slot: Slot) {
+  proved require @is_in_step()
+  claim @keys == old @keys + [key] and @slots_fit()
+  claim letter_at(@keys, @slots, old @keys.size) == letters.letter_at(key, slot)
+  claim @reading() == (old self).reading()
+
   at = @keys.size
   if at % 4 == 0 { @slots.push(0) }
   @slots[at / 4] |= slot << (at % 4 * 2)
   @keys.push(key)
+  prove every i in 0..at { slot_at(@slots, i) == slot_at(old @slots, i) } by { cases i % 4, at % 4 }
+  proof later_keys_are_unread(old self, self, @shape)
 }
 
 // Returns the name that was split into these parts, or none if they don't fit together.
 pub fn join(keys: [Digit], slots: [u8], shape: [u8]) -> Name? {
+  claim every name: Name {
+    if spells(keys, slots, shape, name) { result == name }
+  }
+
+  claim never panics
+
   var given: Text? = none, text = List<u8>(), at = 0
   text.reserve(shape.size)
-  for mark in shape {
+  for done, mark in shape {
+    spec so_far = reading(keys, slots, shape[..done])
+
+    invariant so_far.text == text and so_far.used == at
+    invariant if given is some(first) { so_far.given == first.bytes } else { so_far.given is none }
+
+    proof sound_throughout(keys, slots, shape, done + 1)
     match mark {
       'A' | 'a' => {
         slot = ((try slots.get(at / 4)) >> (at % 4 * 2)) & 3
