@@ -1,4 +1,6 @@
 // Numbers in as few bytes as they need. These only read bytes that this package has written.
+part proofs/numbers
+
 import leb128
 
 // A number of bytes. Seven can hold any offset or position in a list.
@@ -7,20 +9,33 @@ pub type Width = Int where 0 <= it <= 7
 // `load` reads a whole word, so a buffer has to end with this many spare bytes.
 pub const padding = 8
 
-pub fn width_of(largest: Size) -> Width { (u64(largest).bit_width() + 7) / 8 }
+pub fn width_of(largest: Size) -> Width {
+  claim result == width_for(largest)
+
+  (u64(largest).bit_width() + 7) / 8
+}
 
 pub fn put(edit bytes: List<u8>, number: Size, width: Width) {
   require width_of(number) <= width
+  claim bytes == old bytes + fixed(number, width)
 
   for i in 0..width { bytes.push(u8.wrap(number >> (i * 8))) }
 }
 
 pub inline fn load(bytes: [u8], at: Int, width: Width) -> Int {
+  claim fixed_at(bytes, at, width) == result
+
   Int(bytes.load_le64(at) & ((u64(1) << (width * 8)) - 1))
 }
 
-pub fn put_varint(edit bytes: List<u8>, number: Size) { leb128.put(edit bytes, u64(number)) }
+pub fn put_varint(edit bytes: List<u8>, number: Size) {
+  claim bytes == old bytes + varint(number)
+
+  leb128.put(edit bytes, u64(number))
+}
 
 pub inline fn read_varint(bytes: [u8], edit at: Int) -> Size {
+  claim varint_at(bytes, old at) == result and at == varint_end(bytes, old at)
+
   Int(leb128.read(bytes, edit at) else panic("a packed number is whole"))
 }

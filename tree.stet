@@ -16,9 +16,10 @@
 //   ids      the entries that end at this node, in ascending order
 //
 // Offsets and ids are little-endian, in as few bytes as their node or tree needs.
-part packing
+part packing, proofs/layout
 
 import ./letters { Digit }
+import ./matching { Book, Way, is_start }
 import ./numbers
 
 const child_bits: u16 = 0x3ff

@@ -1,0 +1,96 @@
+// What it means for dialed digits to match an entry. The claims about the tree and about calls are
+// in these words, which know nothing of nodes or bytes. None of this is compiled.
+part proofs/matching
+
+import ./letters { Digit }
+
+// An entry's position in a list.
+pub type Id = Int where 0 <= it < 1 << 48
+
+// The keys that spell one of an entry's names, in one order.
+pub spec data Way { entry: Id, keys: List<Digit> }
+
+// Every way to dial every entry.
+pub spec data Book { ways: List<Way> }
+
+pub type Fit = exact | one_wrong
+
+pub spec fn is_start(digits: [Digit], keys: [Digit]) -> Bool {
+  digits.size <= keys.size and every i in 0..digits.size { digits[i] == keys[i] }
+}
+
+// Whether the digits would start the keys, but for the one at `wrong`.
+pub spec fn slips_at(digits: [Digit], keys: [Digit], wrong: Int) -> Bool {
+  digits.size <= keys.size and every i in 0..digits.size { (digits[i] != keys[i]) == (i == wrong) }
+}
+
+pub spec fn fits(digits: [Digit], keys: [Digit], fit: Fit) -> Bool {
+  match fit {
+    :exact => is_start(digits, keys)
+    :one_wrong => any wrong in 0..digits.size { slips_at(digits, keys, wrong) }
+  }
+}
+
+pub spec fn Book.has_match(self, digits: [Digit], fit: Fit) -> Bool {
+  any way in @ways { fits(digits, way.keys, fit) }
+}
+
+pub spec fn Book.finds(self, digits: [Digit], entry: Int, fit: Fit) -> Bool {
+  any way in @ways { way.entry == entry and fits(digits, way.keys, fit) }
+}
+
+// Whether the digits spell one of the entry's names to its last letter.
+pub spec fn Book.completes(self, digits: [Digit], entry: Int, fit: Fit) -> Bool {
+  any way in @ways {
+    way.entry == entry and fits(digits, way.keys, fit) and way.keys.size == digits.size
+  }
+}
+
+// This counts entries, and not their names.
+pub spec fn Book.count(self, digits: [Digit], fit: Fit) -> Int {
+  opaque
+
+  claim 0 <= result <= 1 << 48
+
+  range_list(0, id_limit(@ways)).filter(entry => @finds(digits, entry, fit)).size
+}
+
+// Whether some more digits would rule out some of the matches, and not all.
+pub spec fn Book.can_separate(self, digits: [Digit], fit: Fit) -> Bool {
+  @can_leave_fewer(digits, @count(digits, fit), fit)
+}
+
+// Whether the digits, or any that go on from them, match something but fewer than `count` entries.
+pub spec fn Book.can_leave_fewer(self, digits: [Digit], count: Int, fit: Fit) -> Bool {
+  opaque
+
+  decreases max(longest(@ways) + 1 - digits.size, 0)
+
+  if not @has_match(digits, fit) { return false }
+  @count(digits, fit) < count
+    or any key in 0..10 { @can_leave_fewer(digits + [Digit(key)], count, fit) }
+}
+
+pub spec fn id_limit(ways: [Way]) -> Int {
+  opaque
+
+  claim 0 <= result <= 1 << 48 and every way in ways { way.entry < result }
+
+  last = ways.last() else return 0
+  max(id_limit(ways[..ways.size - 1]), last.entry + 1)
+}
+
+pub spec fn longest(ways: [Way]) -> Int {
+  opaque
+
+  claim result >= 0 and every way in ways { way.keys.size <= result }
+
+  last = ways.last() else return 0
+  max(longest(ways[..ways.size - 1]), last.keys.size)
+}
+
+pub spec fn is_ascending(ids: [Int]) -> Bool {
+  every j in 0..ids.size {
+    every i in 0..j { ids[i] < ids[j] }
+  }
+}

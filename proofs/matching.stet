@@ -1,0 +1,82 @@
+// How matches and their counts change as more digits are dialed.
+part of matching
+
+pub proof fn Book.more_digits_never_add(self, digits: [Digit], longer: [Digit], fit: Fit) {
+  require every way in @ways {
+    if fits(longer, way.keys, fit) { fits(digits, way.keys, fit) }
+  }
+
+  claim @count(longer, fit) <= @count(digits, fit)
+
+  unfold @count(longer, fit)
+  unfold @count(digits, fit)
+  fewer_pass(
+    id_limit(@ways),
+    entry => @finds(longer, entry, fit),
+    entry => @finds(digits, entry, fit),
+  )
+}
+
+pub proof fn Book.same_count(self, digits: [Digit], other: [Digit]) {
+  require every way in @ways { is_start(digits, way.keys) == is_start(other, way.keys) }
+  claim @count(digits, :exact) == @count(other, :exact)
+
+  @more_digits_never_add(digits, other, :exact)
+  @more_digits_never_add(other, digits, :exact)
+}
+
+pub proof fn one_more_digit(digits: [Digit], digit: Digit, keys: [Digit]) {
+  claim is_start(digits + [digit], keys)
+    == (is_start(digits, keys) and keys.get(digits.size) == digit)
+}
+
+// Whether this key, or some digits after it, would separate the matches.
+pub spec fn Book.is_separated_by(self, digits: [Digit], key: Digit) -> Bool {
+  next = digits + [key]
+  @has_match(next, :exact)
+    and (@can_separate(next, :exact) or @count(next, :exact) < @count(digits, :exact))
+}
+
+pub proof fn Book.separated_by_some_key(self, digits: [Digit]) {
+  claim @can_separate(digits, :exact) == any key in 0..10 { @is_separated_by(digits, Digit(key)) }
+
+  prove every key in 0..10 {
+    @can_leave_fewer(digits + [Digit(key)], @count(digits, :exact), :exact)
+      == @is_separated_by(digits, Digit(key))
+  } by {
+    @more_digits_never_add(digits, digits + [Digit(key)], :exact)
+    unfold @can_leave_fewer(digits + [Digit(key)], @count(digits, :exact), :exact)
+  }
+
+  unfold @can_leave_fewer(digits, @count(digits, :exact), :exact)
+}
+
+// There's only one way to list some ids in ascending order.
+pub proof fn ascending_is_filter(ids: [Int], limit: Int, is_wanted: fn(Int) -> Bool) {
+  require limit >= 0 and is_ascending(ids)
+  require every id in ids { 0 <= id < limit and is_wanted(id) }
+  require every id in 0..limit {
+    if is_wanted(id) { ids.has(id) }
+  }
+
+  decreases limit
+  claim ids == range_list(0, limit).filter(is_wanted)
+
+  if limit > 0 {
+    if ids.last() == limit - 1 {
+      ascending_is_filter(ids[..ids.size - 1], limit - 1, is_wanted)
+    } else {
+      ascending_is_filter(ids, limit - 1, is_wanted)
+    }
+  }
+}
+
+proof fn fewer_pass(limit: Int, strict: fn(Int) -> Bool, loose: fn(Int) -> Bool) {
+  require every id in 0..limit {
+    if strict(id) { loose(id) }
+  }
+
+  claim range_list(0, limit).filter(strict).size <= range_list(0, limit).filter(loose).size
+
+  if limit > 0 { fewer_pass(limit - 1, strict, loose) }
+}
