@@ -16,10 +16,10 @@
 //   ids      the entries that end at this node, in ascending order
 //
 // Offsets and ids are little-endian, in as few bytes as their node or tree needs.
-part packing, proofs/layout
+part packing, proofs/layout, proofs/packing
 
 import ./letters { Digit }
-import ./matching { Book, Way, is_start }
+import ./matching { Book, Id, Way, is_ascending, is_start }
 import ./numbers
 
 const child_bits: u16 = 0x3ff
@@ -27,7 +27,8 @@ const has_own_flag: u16 = 1 << 10
 const can_separate_flag: u16 = 1 << 11
 const offset_width_shift = 12
 
-pub type Tree { bytes: List<u8>, id_width: numbers.Width }
+pub type Tree { bytes: List<u8>, id_width: numbers.Width, pub readonly book: ProofOnly<Book> }
+  claim Layout { book: @book, id_width: @id_width }.is_in(@bytes)
 
 // Where some digits lead: the offset of a node, and how many keys of its label they've passed.
 pub type Place { node: Int, passed: Int }

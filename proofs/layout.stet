@@ -7,6 +7,15 @@ part of tree
 
 spec data Layout { book: Book, id_width: numbers.Width }
 
+spec fn Layout.is_in(self, bytes: [u8]) -> Bool {
+  opaque
+
+  appears_at(bytes, @branch([]), 0)
+    and @branch([]).size + numbers.padding == bytes.size
+    and bytes.size <= 1 << 48
+    and every way in @book.ways { numbers.fits(way.entry, @id_width) }
+}
+
 spec fn stem_of(book: Book, keys: [Digit]) -> [Digit] {
   opaque
 
@@ -223,3 +232,7 @@ proof fn Layout.to_child(self, stem: [Digit], key: Digit) {
   unfold @node_at(head)
   unfold @children(stem, key)
 }
+
+spec fn Tree.layout(self) -> Layout { Layout { book: @book, id_width: @id_width } }
+
+pub spec fn Tree.node_at(self, keys: [Digit]) -> Int { @layout().node_at(keys) }
