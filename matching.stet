@@ -94,3 +94,13 @@ pub spec fn is_ascending(ids: [Int]) -> Bool {
     every i in 0..j { ids[i] < ids[j] }
   }
 }
+
+// Whether the list has each member once and nothing else, with the leaders first, and each of the
+// two parts in ascending order.
+pub spec fn is_listed(ids: [Int], is_member: fn(Int) -> Bool, is_leader: fn(Int) -> Bool) -> Bool {
+  (every id: Int { ids.has(id) == is_member(id) }) and every j in 0..ids.size {
+    every i in 0..j {
+      if is_leader(ids[i]) == is_leader(ids[j]) { ids[i] < ids[j] } else { is_leader(ids[i]) }
+    }
+  }
+}

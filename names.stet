@@ -35,7 +35,7 @@ fn Names.start(self, entry: Int) -> Int {
 }
 
 fn Names.read_name(self, tree: Tree, edit at: Int) -> Name {
-  keys = tree.route_to(numbers.read_varint(@records, edit at))
+  keys = tree.route_to(numbers.read_varint(@records, edit at), proof_only([]))
   var shape_at: Int = numbers.read_varint(@records, edit at)
   shape_size = numbers.read_varint(@shapes, edit shape_at)
   slots = @records[at..at + keys.size.ceil_div(4)]

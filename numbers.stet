@@ -23,6 +23,8 @@ pub fn put(edit bytes: List<u8>, number: Size, width: Width) {
 }
 
 pub inline fn load(bytes: [u8], at: Int, width: Width) -> Int {
+  proved require fixed_at(bytes, at, width) is not none
+  claim never panics
   claim fixed_at(bytes, at, width) == result
 
   Int(bytes.load_le64(at) & ((u64(1) << (width * 8)) - 1))
@@ -35,6 +37,8 @@ pub fn put_varint(edit bytes: List<u8>, number: Size) {
 }
 
 pub inline fn read_varint(bytes: [u8], edit at: Int) -> Size {
+  proved require varint_at(bytes, at) is some(number) and 0 <= number < 1 << 56
+  claim never panics
   claim varint_at(bytes, old at) == result and at == varint_end(bytes, old at)
 
   Int(leb128.read(bytes, edit at) else panic("a packed number is whole"))

@@ -16,10 +16,10 @@
 //   ids      the entries that end at this node, in ascending order
 //
 // Offsets and ids are little-endian, in as few bytes as their node or tree needs.
-part packing, proofs/layout, proofs/packing
+part packing, proofs/layout, proofs/packing, proofs/reading, proofs/walking
 
 import ./letters { Digit }
-import ./matching { Book, Id, Way, is_ascending, is_start }
+import ./matching { Book, Id, Way, is_ascending, is_listed, is_start }
 import ./numbers
 
 const child_bits: u16 = 0x3ff
@@ -31,7 +31,11 @@ pub type Tree { bytes: List<u8>, id_width: numbers.Width, pub readonly book: Pro
   claim Layout { book: @book, id_width: @id_width }.is_in(@bytes)
 
 // Where some digits lead: the offset of a node, and how many keys of its label they've passed.
-pub type Place { node: Int, passed: Int }
+pub type Place {
+  node: Int,
+  passed: Int,
+  pub readonly keys: ProofOnly<List<Digit>> = proof_only([]),
+}
 
 pub const root = Place { node: 0, passed: 0 }
 
@@ -47,28 +51,49 @@ type Node {
   offset_width: numbers.Width = 1,
   ids_at: Int,
   end: Int,
+  stem: ProofOnly<List<Digit>>,
 }
 
 pub fn Tree.size_in_bytes(self) -> Size { @bytes.size }
 
 // Returns where one more key leads, or none if no route goes that way.
 pub fn Tree.after(self, place: Place, key: Digit) -> Place? {
+  proved require @has(place)
+  claim (result is not none) == @book.has_match(place.keys + [key], :exact)
+  claim if result is some(next) { @has(next) and next.keys == place.keys + [key] }
+  claim never panics
   claim never allocates
 
-  node = @node(place.node)
+  spec keys = place.keys + [key]
+  proof @layout().after_key(place.keys, key)
+  node = @node_of(place)
   if place.passed < node.label_size {
     if @label_key(node, place.passed) != key { return none }
-    return Place { node: place.node, passed: place.passed + 1 }
+    return Place { node: place.node, passed: place.passed + 1, keys: proof_only(keys) }
   }
 
+  proof @layout().one_child(place.keys, key)
+  proof @layout().to_child(place.keys, key)
   bit = u16(1) << key
   if node.children & bit == 0 { return none }
-  Place { node: @child(node, (node.children & (bit - 1)).count_ones()), passed: 0 }
+  rank = (node.children & (bit - 1)).count_ones()
+  Place { node: @child(node, rank, proof_only(key)), passed: 0, keys: proof_only(keys) }
 }
 
 // Returns a bit for each key that leads on from this place.
 pub fn Tree.next_keys(self, place: Place) -> u16 {
-  node = @node(place.node)
+  proved require @has(place)
+  claim result < 1 << 10
+  claim every key: Digit {
+    has_key(result, key) == @book.has_match(place.keys + [key], :exact)
+  } by {
+    @layout().after_key(place.keys, key)
+    @layout().one_child(place.keys, key)
+  }
+
+  claim never panics
+
+  node = @node_of(place)
   if place.passed < node.label_size {
     u16(1) << @label_key(node, place.passed)
   } else {
@@ -78,86 +103,231 @@ pub fn Tree.next_keys(self, place: Place) -> u16 {
 
 // Returns the keys that lead from the root to this place.
 pub fn Tree.keys_to(self, place: Place) -> List<Digit> {
-  var keys = @route_to(place.node)
-  keys.truncate(keys.size - @node(place.node).label_size + place.passed)
+  proved require @has(place)
+  claim result == place.keys
+  claim never panics
+
+  proof unfold @has(place)
+  var keys = @route_to(place.node, place.keys)
+  keys.truncate(keys.size - @node_of(place).label_size + place.passed)
   keys
 }
 
 // Returns how many different entries have a route through this place.
-pub fn Tree.count(self, place: Place) -> Int { @node(place.node).count }
+pub fn Tree.count(self, place: Place) -> Int {
+  proved require @has(place)
+  claim result == @book.count(place.keys, :exact)
+  claim never panics
+
+  @node_of(place).count
+}
 
 // Whether some more digits would rule out some of those entries, and not all.
-pub fn Tree.can_separate(self, place: Place) -> Bool { @node(place.node).can_separate }
+pub fn Tree.can_separate(self, place: Place) -> Bool {
+  proved require @has(place)
+  claim result == @book.can_separate(place.keys, :exact)
+  claim never panics
+
+  @node_of(place).can_separate
+}
 
 // Returns the entries that have a route through any of the places, once each. Those with a route
 // that ends at one come first, and each group is in ascending order.
 pub fn Tree.entries(self, places: [Place]) -> List<Int> {
+  proved require every place in places { @has(place) }
+  claim is_listed(result, id => @is_under(places, id), id => @ends_at(places, id))
+  claim never panics
+
   var ending = List<Int>(), all = List<Int>()
-  for place in places {
-    node = @node(place.node)
+  for at, place in places {
+    invariant every id: Int { all.has(id) == @is_under(places[..at], id) }
+    invariant every id: Int { ending.has(id) == @ends_at(places[..at], id) }
+
+    node = @node_of(place)
+    prove if place.passed == node.label_size {
+      node.stem == place.keys
+    } else {
+      every id: Int { not @book.completes(place.keys, id, :exact) }
+    }
+
     if place.passed == node.label_size { @add_own(node, edit ending) }
     @add_branch(place, edit all)
   }
 
-  all.sort()
-  all.dedup()
-  if ending.is_empty() { return all }
+  in_menu_order(ending, all)
+}
 
-  ending.sort()
-  ending.dedup()
-  all.retain(entry => ending.get(ending.partition_point(other => other < entry)) != entry)
-  ending + all
+// Returns each of `all` once, starting with those that are in `first`.
+fn in_menu_order(take first: List<Int>, take all: List<Int>) -> List<Int> {
+  proved require every id in first { all.has(id) }
+  claim is_listed(result, id => all.has(id), id => first.has(id))
+  claim never panics
+
+  sort_distinct(edit all)
+  if first.is_empty() { return all }
+
+  sort_distinct(edit first)
+  all.retain(entry => not is_among(first, entry))
+  first + all
+}
+
+inline fn sort_distinct(edit ids: List<Int>) {
+  claim is_ascending(ids) and every id: Int { ids.has(id) == (old ids).has(id) }
+
+  ids.sort()
+  ids.dedup()
+}
+
+inline fn is_among(ascending: [Int], id: Int) -> Bool {
+  claim if is_ascending(ascending) { result == ascending.has(id) }
+
+  ascending.get(ascending.partition_point(other => other < id)) == id
 }
 
 // Appends the entry of each route through this place, so an entry may be appended more than once.
 fn Tree.add_branch(self, place: Place, edit entries: List<Int>) {
+  proved require @has(place)
+  claim every id: Int {
+    entries.has(id) == ((old entries).has(id) or @book.finds(place.keys, id, :exact))
+  }
+
+  claim never panics
+
+  proof unfold @has(place)
+  spec var branches: List<List<Digit>> = [place.keys]
   var at = place.node, unread = 1
   while unread > 0 {
-    node = @node(at)
+    invariant unread == branches.size and @layout().are_adjacent(branches, at)
+    invariant unread <= 1 + 16 * min(max(at, 0), @bytes.size)
+    invariant every id: Int {
+      (entries.has(id) or is_in_any(@book, branches, id))
+        == ((old entries).has(id) or @book.finds(place.keys, id, :exact))
+    }
+
+    decreases max(@bytes.size - at, 0)
+
+    proof @layout().next_in_order(branches, at)
+    node = @node(at, proof_only(branches[0]))
     @add_own(node, edit entries)
     unread += node.children.count_ones() - 1
     at = node.end
+    spec branches = with_children(@book, node.stem, 0, branches[1..])
   }
 }
 
 // Returns the keys from the root to the end of the label of the node at an offset.
-pub fn Tree.route_to(self, target: Int) -> List<Digit> {
+pub fn Tree.route_to(self, target: Int, wanted: ProofOnly<List<Digit>>) -> List<Digit> {
+  proved require @is_node_at(target, wanted)
+  claim result == @stem(wanted)
+  claim never panics
+
   var keys = List<Digit>(), at = 0
   keys.reserve(32)  // Most names are shorter.
   loop {
-    node = @node(at)
-    for i in 0..node.label_size { keys.push(@label_key(node, i)) }
-    if at == target { return keys }
+    invariant is_start(keys, wanted) and head_of(@book, keys) == keys and at == @node_at(keys)
+    decreases max(@bytes.size - at, 0)
 
-    // Branches are contiguous, so the target is under the last child that doesn't start after it.
-    var rank = 0, later = node.children
-    while later & (later - 1) != 0 and @child(node, rank + 1) <= target {
-      rank += 1
-      later &= later - 1
+    proof @layout().on_the_way(keys, wanted)
+    node = @node(at, proof_only(keys))
+    for i in 0..node.label_size {
+      invariant keys == node.stem[..node.stem.size - node.label_size + i]
+
+      keys.push(@label_key(node, i))
     }
 
-    keys.push(Digit(later.trailing_zeros()))
-    at = @child(node, rank)
+    if at == target { return keys }
+
+    (key, rank) = @child_over(node, target, proof_only(wanted[keys.size]))
+    proof @layout().to_child(node.stem, key)
+    keys.push(key)
+    at = @child(node, rank, proof_only(key))
   }
 }
 
+// Returns the key and the rank of the child whose branch has the target in it. Branches are
+// contiguous, so that's the last child that doesn't start after it.
+inline fn Tree.child_over(self, node: Node, target: Int, key: ProofOnly<Digit>) -> (Digit, Int) {
+  proved require @is_node(node) and @layout().is_under_child(node.stem, key, target)
+  claim result.0 == key and result.1 == rank_of(node.children, key)
+  claim never panics
+
+  var rank = 0, later = node.children
+  while later & (later - 1) != 0 {
+    invariant later.trailing_zeros() <= key
+      and later == keys_from(node.children, later.trailing_zeros())
+    invariant rank == rank_of(node.children, later.trailing_zeros())
+    decreases later
+
+    spec next = (later & (later - 1)).trailing_zeros()
+    proof next_key(node.children, later, key)
+    proof @layout().children_are_in_order(node.stem, key, Digit(next))
+    if @child(node, rank + 1, proof_only(Digit(next))) > target { break }
+    rank += 1
+    later &= later - 1
+  }
+
+  proof last_key(node.children, later, key)
+  (Digit(later.trailing_zeros()), rank)
+}
+
 fn Tree.add_own(self, node: Node, edit entries: List<Int>) {
+  proved require @is_node(node)
+  claim every id: Int {
+    entries.has(id) == ((old entries).has(id) or @book.completes(node.stem, id, :exact))
+  }
+
+  claim never panics
+
+  spec own = own_ids(@book, node.stem)
+  proof @ids_are_there(node)
+  proof own_ids_are_completed(@book, node.stem)
   for i in 0..node.own_count {
+    invariant entries == old entries + own[..i]
+
     entries.push(numbers.load(@bytes, node.ids_at + i * @id_width, @id_width))
   }
 }
 
-inline fn Tree.node(self, start: Int) -> Node {
+inline fn Tree.node_of(self, place: Place) -> Node {
+  proved require @has(place)
+  claim @is_node_for(result, place.keys) and place.node == @node_at(place.keys)
+  claim result.label_size - place.passed == result.stem.size - place.keys.size and place.passed >= 0
+  claim never panics
+
+  proof unfold @has(place)
+  @node(place.node, place.keys)
+}
+
+inline fn Tree.node(self, start: Int, keys: ProofOnly<List<Digit>>) -> Node {
+  proved require @is_node_at(start, keys)
+  claim @is_node_for(result, keys) by { @node_agrees(result, keys) }
+  claim never panics
+
+  spec fields = @layout().fields(keys)
+  proof @layout().node_is_there(@bytes, keys)
+  stem: ProofOnly<List<Digit>> = proof_only(stem_of(@book, keys))
   var at = start
   header = numbers.read_varint(@bytes, edit at)
   label_at = at
   label_size = header >> 1
   at += (label_size + 1) >> 1
   if header & 1 == 0 {
-    return Node { label_at, label_size, ids_at: at, end: at + @id_width }
+    return Node { label_at, label_size, ids_at: at, end: at + @id_width, stem }
   }
 
   flags = @bytes.load_le16(at)
+  prove flags == flags_of(
+    fields.children.keys,
+    fields.children.offset_width(),
+    fields.own.size > 0,
+    fields.can_separate,
+  )
+  proof flags_read_back(
+    fields.children.keys,
+    fields.children.offset_width(),
+    fields.own.size > 0,
+    fields.can_separate,
+  )
   at += 2
   count = numbers.read_varint(@bytes, edit at)
   own_count = if flags & has_own_flag == 0 { 0 } else { numbers.read_varint(@bytes, edit at) }
@@ -175,15 +345,28 @@ inline fn Tree.node(self, start: Int) -> Node {
     offset_width,
     ids_at,
     end: ids_at + own_count * @id_width,
+    stem,
   }
 }
 
 inline fn Tree.label_key(self, node: Node, index: Int) -> Digit {
+  proved require @is_node(node) and 0 <= index < node.label_size
+  claim result == node.stem[node.stem.size - node.label_size + index]
+  claim never panics
+
+  proof @label_is_there(node, index)
   (@bytes[node.label_at + (index >> 1)] >> ((index & 1) * 4)) & 15
 }
 
 // Returns the offset of a child. `rank` is how many of the node's children come before it.
-inline fn Tree.child(self, node: Node, rank: Int) -> Int {
+inline fn Tree.child(self, node: Node, rank: Int, key: ProofOnly<Digit>) -> Int {
+  proved require @is_node(node)
+    and has_key(node.children, key)
+    and rank == rank_of(node.children, key)
+  claim result == @layout().child_at(node.stem, key)
+  claim never panics
+
+  proof @offset_is_there(node, key)
   if rank == 0 { return node.end }
   width = node.offset_width
   node.end + numbers.load(@bytes, node.offsets_at + (rank - 1) * width, width)

@@ -62,5 +62,9 @@ test "a route's keys can be recovered from where it ends" (routes: List<List<Dig
   var builder = Builder.new()
   for entry, route in routes { builder.add(entry, route) }
   (tree, ends) = builder.pack()
-  expect ends.map(end => tree.route_to(end)) == routes
+  expect ends.size == routes.size
+  for number, route in routes {
+    keys = tree.route_to(ends[number], proof_only(route))
+    expect keys == route
+  }
 }

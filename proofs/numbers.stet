@@ -56,6 +56,8 @@ pub spec fn varint_end(bytes: [u8], at: Int) -> Int {
 }
 
 pub spec fn has_row(bytes: [u8], at: Int, numbers: [Int], width: Width) -> Bool {
+  opaque
+
   every i, number in numbers { fixed_at(bytes, at + i * width, width) == number }
 }
 
