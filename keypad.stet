@@ -5,9 +5,10 @@ pub module
 part calls
 
 import ./letters
+import ./matching { Book, Fit, Id }
 import ./names { Names }
 import ./near
-import ./spelling { Spelling }
+import ./spelling { Spelling, can_be_dialed, keys_of }
 import ./tree { Place, Tree }
 
 // Either :clinic(name) or :person(given name, surname). A person can be dialed in either order.
@@ -18,6 +19,24 @@ pub type Flaw = spelling.Flaw
 
 // Something that a caller can ask for. `name` is the one to read out, and aliases find it too.
 pub data Entry { name: Name, aliases: List<Name> = [] }
+
+spec fn Entry.names(self) -> [Name] { [@name] + @aliases }
+
+spec fn Entry.can_be_dialed(self) -> Bool {
+  every name in @names() { can_be_dialed(name) }
+}
+
+// A person is dialed in either order, and the two are the same if the given name has no keys.
+spec fn ways_to_dial(names: [Name]) -> [List<Digit>] {
+  names.flat_map(name => match name {
+    :clinic(text) => [keys_of(text)]
+    :person(given, surname) if keys_of(given).is_empty() => [keys_of(surname)]
+    :person(given, surname) => [
+      keys_of(given) + keys_of(surname),
+      keys_of(surname) + keys_of(given),
+    ]
+  })
+}
 
 pub fn clinic(name: Str, aliases: [Str] = []) -> Entry {
   Entry { name: :clinic(name), aliases: aliases.map(alias => Name.clinic(alias)) }
@@ -40,23 +59,43 @@ BadName is Shown {
 }
 
 // A packed list of entries. Each is known by its position in the list that was packed.
-pub type Directory { tree: Tree, names: Names }
+pub type Directory { tree: Tree, names: Names, entries: ProofOnly<List<Entry>> }
+  // The tree has each way to dial each entry, and no others.
+  claim every way in @tree.book.ways { way.entry < @entries.size }
+  claim every id, entry in @entries { @tree.book.ways_to(id) == ways_to_dial(entry.names()) }
+  // Every name is stored.
+  claim @names.entry_count == @entries.size and @names.go_with(@tree)
+  claim every id, entry in @entries { @names.of(id) == entry.names() }
 
 // Fails at the first name that a caller couldn't dial.
 pub fn pack(entries: [Entry]) -> Directory fails BadName {
-  tested claim if succeeds { result.size() == entries.size }
-  tested claim if succeeds {
+  claim succeeds == every entry in entries { entry.can_be_dialed() }
+  claim if fails bad {
+    entries.find_where(entry => not entry.can_be_dialed()) == bad.entry
+  }
+
+  claim if succeeds { result.entries == entries }
+  claim if succeeds { result.size() == entries.size }
+  claim if succeeds {
     every id, entry in entries { result.entry(id) == entry }
   }
 
   var builder = Builder {}
   for id, entry in entries {
-    builder.add(id, entry.name)
-    for alias in entry.aliases { builder.add(id, alias) }
+    invariant builder.has(entries[..id])
+    invariant every done in entries[..id] { done.can_be_dialed() }
+
+    builder.add_entry(id, entry, proof_only(entries[..id]))
+    prove entries[..id] + [entry] == entries[..=id]
   }
 
   (tree, route_ends) = (take builder.routes).pack()
-  Directory { tree, names: (take builder.names).pack(route_ends) }
+  prove every way in tree.book.ways { tree.is_end_at(tree.node_at(way.keys), way.keys) } by {
+    tree.way_ends_at_node(way)
+  }
+
+  names = (take builder.names).pack(route_ends, proof_only(tree))
+  Directory { tree, names, entries: proof_only(entries) }
 }
 
 type Builder {
@@ -65,9 +104,55 @@ type Builder {
   spelling: Spelling = Spelling.new(),
 }
 
-fn Builder.add(edit self, entry: Size, name: Name) fails BadName {
+// Whether it has been given just these entries.
+spec fn Builder.has(self, entries: [Entry]) -> Bool {
+  @has_reached(entries.size) and every id, entry in entries { @has_names(id, entry.names()) }
+}
+
+spec fn Builder.has_reached(self, entry_count: Int) -> Bool {
+  @names.entry_count() == entry_count
+    and @names.goes_with(@routes.book)
+    and (every way in @routes.book.ways { way.entry < entry_count })
+    and every id: Int { id < entry_count or @has_names(id, []) }
+}
+
+spec fn Builder.has_names(self, id: Int, all: [Name]) -> Bool {
+  @names.of(id) == all and @routes.book.ways_to(id) == ways_to_dial(all)
+}
+
+fn Builder.add_entry(edit self, id: Id, entry: Entry, earlier: ProofOnly<List<Entry>>)
+    fails BadName {
+  proved require @has(earlier) and id == earlier.size
+  claim succeeds == entry.can_be_dialed()
+  claim if fails bad { bad.entry == id }
+  claim if succeeds { @has(earlier + [entry]) }
+
+  @add(id, entry.name)
+  for at, alias in entry.aliases {
+    invariant @has_reached(id + 1) and @has_names(id, [entry.name] + entry.aliases[..at])
+    invariant every other, done in earlier { @has_names(other, done.names()) }
+    invariant every done in entry.aliases[..at] { can_be_dialed(done) }
+
+    @add(id, alias)
+  }
+}
+
+fn Builder.add(edit self, entry: Id, name: Name) fails BadName {
+  proved require @has_reached(entry) or @has_reached(entry + 1)
+  claim succeeds == can_be_dialed(name)
+  claim if fails bad { bad.entry == entry }
+  claim if succeeds {
+    every id: Int {
+      added: List<Name> = if id == entry { [name] } else { [] }
+      @names.of(id) == (old @names).of(id) + added
+        and @routes.book.ways_to(id) == (old @routes).book.ways_to(id) + ways_to_dial(added)
+    }
+  }
+
+  claim if succeeds { @has_reached(entry + 1) }
+
   @spelling.split(name) catch flaw { fail BadName { entry, flaw } }
-  @names.add(entry, @routes.add(entry, @spelling.keys), @spelling)
+  @names.add(entry, @routes.add(entry, @spelling.keys), @spelling, proof_only(name))
 
   surname_at = @spelling.surname_at
   if surname_at > 0 {
@@ -84,6 +169,14 @@ pub fn Directory.size_in_bytes(self) -> Size { @tree.size_in_bytes() + @names.si
 // Returns an entry's name to read out, with a space between a given name and a surname.
 pub fn Directory.name(self, id: Int) -> Text {
   require 0 <= id < @size()
+  claim match @entries[id].name {
+    :clinic(name) => result == name
+    :person(given, surname) =>
+      result == given + (if given.is_empty() or surname.is_empty() { "" } else { " " }) + surname
+  }
+
+  claim never panics
+  claim terminates
 
   match take @names.first(@tree, id) {
     :clinic(name) => name
@@ -95,6 +188,9 @@ pub fn Directory.name(self, id: Int) -> Text {
 // Returns an entry just as it was packed.
 pub fn Directory.entry(self, id: Int) -> Entry {
   require 0 <= id < @size()
+  claim result == @entries[id]
+  claim never panics
+  claim terminates
 
   var names = @names.all(@tree, id)
   name = names.remove(0)

@@ -13,6 +13,10 @@ pub spec data Way { entry: Id, keys: List<Digit> }
 // Every way to dial every entry.
 pub spec data Book { ways: List<Way> }
 
+pub spec fn Book.ways_to(self, entry: Int) -> [List<Digit>] {
+  @ways.filter(way => way.entry == entry).map(way => way.keys)
+}
+
 pub type Fit = exact | one_wrong
 
 pub spec fn is_start(digits: [Digit], keys: [Digit]) -> Bool {

@@ -210,3 +210,15 @@ proof fn last_key(keys: u16, later: u16, key: Digit) {
   require later == keys_from(keys, later.trailing_zeros())
   claim later != 0 and if later & (later - 1) == 0 { later.trailing_zeros() == key }
 }
+
+// Whether the node at this offset has a label that ends with these keys.
+pub spec fn Tree.is_end_at(self, at: Int, keys: [Digit]) -> Bool {
+  0 <= at <= 1 << 48 and @is_node_at(at, keys) and @stem(keys) == keys
+}
+
+pub proof fn Tree.way_ends_at_node(self, way: Way) {
+  require @book.ways.has(way)
+  claim @is_end_at(@node_at(way.keys), way.keys)
+
+  @layout().branch_is_there(@bytes, way.keys)
+}
