@@ -22,9 +22,22 @@ pub type Answer =
 type Position = exact(Place) | astray(List<Place>)
 
 // One caller's progress. Any number of calls can share a directory.
-pub type Call { directory: read Directory, menu_size: MenuSize, position: Position }
+pub type Call {
+  directory: read Directory,
+  menu_size: MenuSize,
+  position: Position,
+  dialed: ProofOnly<List<Digit>> = proof_only([]),
+}
+  claim match @position {
+    :exact(place) => @directory.tree.has(place) and place.keys == @dialed
+    :astray(places) => near.are_near(@directory.tree, places, @dialed)
+  }
 
 pub fn Directory.start_call(self, menu_size: MenuSize = default_menu_size) -> Call {
+  claim identical(result.directory, self) and result.menu_size == menu_size and result.dialed == []
+
+  prove @size() == 0 or @tree.book.ways_to(0).size > 0
+  proof @tree.has_root()
   Call {
     directory: self,
     menu_size,
@@ -64,6 +77,9 @@ pub fn Call.press(edit self, digit: Digit) -> Answer {
 }
 
 fn Call.advance(edit self, digit: Digit) {
+  claim @dialed == old @dialed + [digit]
+
+  proof @directory.tree.has_root()
   tree = @directory.tree
   match edit @position {
     :exact(place) => if tree.after(place, digit) is some(next) {
@@ -72,8 +88,10 @@ fn Call.advance(edit self, digit: Digit) {
       // Near misses cost nothing until now, and the tree knows the earlier digits.
       @position = :astray(near.places(tree, tree.keys_to(place) + [digit]))
     }
-    :astray(places) => near.advance(tree, edit places, digit)
+    :astray(places) => near.advance(tree, edit places, digit, @dialed)
   }
+
+  @dialed = proof_only(@dialed + [digit])
 }
 
 // Returns how many entries have a name that starts with exactly the digits so far.
@@ -91,7 +109,7 @@ pub fn Call.answer(self) -> Answer {
   tree = @directory.tree
   should_listen = match @position {
     :exact(place) => tree.count(place) > @menu_size and tree.can_separate(place)
-    :astray(places) => near.should_listen(tree, places, @menu_size)
+    :astray(places) => near.should_listen(tree, places, @menu_size, @dialed)
   }
 
   if should_listen { :listen } else { @finish() }
@@ -112,6 +130,6 @@ pub fn Call.finish(self) -> Answer {
   match @position {
     :exact(place) => :menu(@directory.tree.entries([place]))
     :astray(places) if places.is_empty() => :no_match
-    :astray(places) => :near_misses(@directory.tree.entries(places))
+    :astray(places) => :near_misses(near.entries(@directory.tree, places, @dialed))
   }
 }

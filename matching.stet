@@ -50,6 +50,12 @@ pub spec fn Book.completes(self, digits: [Digit], entry: Int, fit: Fit) -> Bool 
   }
 }
 
+// Whether the list has each entry that the digits find, once, and no other. Those that they spell
+// in full come first, and otherwise it's in the directory's order.
+pub spec fn Book.is_offer(self, ids: [Int], digits: [Digit], fit: Fit) -> Bool {
+  is_listed(ids, id => @finds(digits, id, fit), id => @completes(digits, id, fit))
+}
+
 // This counts entries, and not their names.
 pub spec fn Book.count(self, digits: [Digit], fit: Fit) -> Int {
   opaque
@@ -102,9 +108,13 @@ pub spec fn is_ascending(ids: [Int]) -> Bool {
 // Whether the list has each member once and nothing else, with the leaders first, and each of the
 // two parts in ascending order.
 pub spec fn is_listed(ids: [Int], is_member: fn(Int) -> Bool, is_leader: fn(Int) -> Bool) -> Bool {
-  (every id: Int { ids.has(id) == is_member(id) }) and every j in 0..ids.size {
-    every i in 0..j {
-      if is_leader(ids[i]) == is_leader(ids[j]) { ids[i] < ids[j] } else { is_leader(ids[i]) }
+  (every id in ids { is_member(id) })
+    and (every id: Int {
+      if is_member(id) { ids.has(id) }
+    })
+    and every j in 0..ids.size {
+      every i in 0..j {
+        if is_leader(ids[i]) == is_leader(ids[j]) { ids[i] < ids[j] } else { is_leader(ids[i]) }
+      }
     }
-  }
 }

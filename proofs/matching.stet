@@ -71,7 +71,7 @@ pub proof fn ascending_is_filter(ids: [Int], limit: Int, is_wanted: fn(Int) -> B
   }
 }
 
-proof fn fewer_pass(limit: Int, strict: fn(Int) -> Bool, loose: fn(Int) -> Bool) {
+pub proof fn fewer_pass(limit: Int, strict: fn(Int) -> Bool, loose: fn(Int) -> Bool) {
   require every id in 0..limit {
     if strict(id) { loose(id) }
   }
@@ -79,4 +79,22 @@ proof fn fewer_pass(limit: Int, strict: fn(Int) -> Bool, loose: fn(Int) -> Bool)
   claim range_list(0, limit).filter(strict).size <= range_list(0, limit).filter(loose).size
 
   if limit > 0 { fewer_pass(limit - 1, strict, loose) }
+}
+
+pub proof fn Book.offer_has_count(self, ids: [Int], digits: [Digit], fit: Fit) {
+  require @is_offer(ids, digits, fit)
+  claim ids.size == @count(digits, fit) and ids.all_distinct(id => id)
+  claim @has_match(digits, fit) == (ids.size > 0)
+
+  unfold @count(digits, fit)
+  found = range_list(0, id_limit(@ways)).filter(entry => @finds(digits, entry, fit))
+  prove every way in @ways {
+    if fits(digits, way.keys, fit) { ids.has(way.entry) }
+  }
+
+  prove every id in found { ids.has(id) }
+  prove every id in ids { range_list(0, id_limit(@ways)).get(id) == id }
+  prove every id in ids { found.has(id) }
+  pigeonhole(ids, id => id, found)
+  pigeonhole(found, id => id, ids)
 }
