@@ -35,6 +35,8 @@ pub type Call {
 
 pub fn Directory.start_call(self, menu_size: MenuSize = default_menu_size) -> Call {
   claim identical(result.directory, self) and result.menu_size == menu_size and result.dialed == []
+  claim never panics
+  claim terminates
 
   prove @size() == 0 or @tree.book.ways_to(0).size > 0
   proof @tree.has_root()
@@ -57,6 +59,18 @@ NotADigit is Shown {
 pub fn Directory.dial(self, digits: Str, menu_size: MenuSize = default_menu_size) -> Call
     fails NotADigit {
   from self
+  claim succeeds == every byte in digits.bytes { byte is '0'..='9' }
+  claim if fails bad {
+    digits.bytes.find_where(byte => byte is not '0'..='9') == bad.at
+  }
+
+  claim if succeeds {
+    identical(result.directory, self) and result.menu_size == menu_size
+  }
+
+  claim if succeeds { result.dialed.map(digit => digit + '0') == digits.bytes }
+  claim never panics
+  claim terminates
 
   var call = @start_call(menu_size)
   for at, byte in digits.bytes {
@@ -69,8 +83,13 @@ pub fn Directory.dial(self, digits: Str, menu_size: MenuSize = default_menu_size
 
 // Takes one more digit, and says what to do now. A call can go on after any answer.
 pub fn Call.press(edit self, digit: Digit) -> Answer {
+  claim @dialed == old @dialed + [digit]
+  claim identical(@directory, old @directory) and @menu_size == old @menu_size
+  claim result == @answer()
   claim if @match_count() > 0 { result is :menu(_) | :listen }
   claim (result is :menu(_)) == @is_menu_due()
+  claim never panics
+  claim terminates
 
   @advance(digit)
   @answer()
@@ -96,16 +115,26 @@ fn Call.advance(edit self, digit: Digit) {
 
 // Returns how many entries have a name that starts with exactly the digits so far.
 pub fn Call.match_count(self) -> Int {
+  claim result == @count(:exact)
+  claim never panics
+  claim terminates
+
+  proof @agrees_with_book(:exact)
   if @position is :exact(place) { @directory.tree.count(place) } else { 0 }
 }
 
 // Says what to do after the digits so far.
 pub fn Call.answer(self) -> Answer {
+  claim if @is_too_many(@closest_fit()) { result is :listen } else { result == @finish() }
   claim (result is :menu(_)) == @is_menu_due()
 
   // A caller who matches someone is never offered a guess or turned away.
   claim if @match_count() > 0 { result is :menu(_) | :listen }
+  claim never panics
+  claim terminates
 
+  proof @agrees_with_book(:exact)
+  proof @agrees_with_book(:one_wrong)
   tree = @directory.tree
   should_listen = match @position {
     :exact(place) => tree.count(place) > @menu_size and tree.can_separate(place)
@@ -116,9 +145,40 @@ pub fn Call.answer(self) -> Answer {
 }
 
 // Whether the exact matches fit in a menu, or more digits couldn't separate them.
-spec fn Call.is_menu_due(self) -> Bool {
-  @position is :exact(place)
-    and (@directory.tree.count(place) <= @menu_size or not @directory.tree.can_separate(place))
+spec fn Call.is_menu_due(self) -> Bool { @count(:exact) > 0 and not @is_too_many(:exact) }
+
+// Whether the matches don't fit in a menu, and some more digits would rule out some but not all.
+spec fn Call.is_too_many(self, fit: Fit) -> Bool {
+  @count(fit) > @menu_size and any more: Digits {
+    0 < @directory.count(@dialed + more.digits, fit) < @count(fit)
+  }
+}
+
+// Unlike a List, this can be of any length.
+spec data Digits { digits: List<Digit> }
+
+spec fn Call.closest_fit(self) -> Fit {
+  if @count(:exact) > 0 { :exact } else { :one_wrong }
+}
+
+spec fn Call.count(self, fit: Fit) -> Int { @directory.count(@dialed, fit) }
+
+spec fn Directory.count(self, digits: [Digit], fit: Fit) -> Int {
+  opaque
+
+  @entries.count(entry => entry.matches(digits, fit))
+}
+
+// Whether the list has each entry that matches, once, and no other. Those with a name that has been
+// dialed in full come first.
+spec fn Call.is_list(self, ids: [Int], fit: Fit) -> Bool {
+  entries = @directory.entries
+  ids.size == @count(fit)
+    and matching.is_listed(
+      ids,
+      id => entries.get(id) is some(entry) and entry.matches(@dialed, fit),
+      id => entries.get(id) is some(entry) and entry.is_spelled_by(@dialed, fit),
+    )
 }
 
 // Says what to do if no more digits are coming, as after a # or a long pause. That's never :listen,
@@ -126,10 +186,32 @@ spec fn Call.is_menu_due(self) -> Bool {
 pub fn Call.finish(self) -> Answer {
   claim result is not :listen
   claim if @match_count() > 0 { result is :menu(_) }
+  claim if result is :menu(ids) { ids.size > 0 and @is_list(ids, :exact) }
+  claim if result is :near_misses(ids) {
+    @count(:exact) == 0 and ids.size > 0 and @is_list(ids, :one_wrong)
+  }
+
+  claim (result is :no_match) == (@count(:exact) == 0 and @count(:one_wrong) == 0)
+  claim never panics
+  claim terminates
+
+  proof @agrees_with_book(:exact)
+  proof @agrees_with_book(:one_wrong)
+  proof if @position is :astray(places) {
+    near.has_the_near_misses(@directory.tree, places, @dialed)
+  }
 
   match @position {
-    :exact(place) => :menu(@directory.tree.entries([place]))
+    :exact(place) => {
+      ids = @directory.tree.entries([place])
+      proof @offer_is_list(ids, :exact)
+      :menu(ids)
+    }
     :astray(places) if places.is_empty() => :no_match
-    :astray(places) => :near_misses(near.entries(@directory.tree, places, @dialed))
+    :astray(places) => {
+      ids = near.entries(@directory.tree, places, @dialed)
+      proof @offer_is_list(ids, :one_wrong)
+      :near_misses(ids)
+    }
   }
 }

@@ -2,10 +2,10 @@
 
 pub module
 
-part calls
+part calls, proofs/calls
 
 import ./letters
-import ./matching { Book, Fit, Id }
+import ./matching { Book, Fit, Id, fits }
 import ./names { Names }
 import ./near
 import ./spelling { Spelling, can_be_dialed, keys_of }
@@ -36,6 +36,15 @@ spec fn ways_to_dial(names: [Name]) -> [List<Digit>] {
       keys_of(surname) + keys_of(given),
     ]
   })
+}
+
+// Whether the digits start one of the entry's names, exactly or with one of them wrong.
+spec fn Entry.matches(self, digits: [Digit], fit: Fit) -> Bool {
+  any keys in ways_to_dial(@names()) { fits(digits, keys, fit) }
+}
+
+spec fn Entry.is_spelled_by(self, digits: [Digit], fit: Fit) -> Bool {
+  any keys in ways_to_dial(@names()) { fits(digits, keys, fit) and keys.size == digits.size }
 }
 
 pub fn clinic(name: Str, aliases: [Str] = []) -> Entry {

@@ -98,3 +98,18 @@ pub proof fn Book.offer_has_count(self, ids: [Int], digits: [Digit], fit: Fit) {
   pigeonhole(ids, id => id, found)
   pigeonhole(found, id => id, ids)
 }
+
+pub proof fn Book.finds_by_ways(self, digits: [Digit], id: Int, fit: Fit) {
+  claim @finds(digits, id, fit) == any keys in @ways_to(id) { fits(digits, keys, fit) }
+  claim @completes(digits, id, fit)
+    == any keys in @ways_to(id) { fits(digits, keys, fit) and keys.size == digits.size }
+
+  prove every way in @ways {
+    if way.entry == id { @ways_to(id).has(way.keys) }
+  }
+}
+
+pub proof fn Book.no_match_is_final(self, digits: [Digit], more: [Digit], fit: Fit) {
+  require not @has_match(digits, :exact) and not @has_match(digits, fit)
+  claim not @has_match(digits + more, fit)
+}

@@ -1,0 +1,126 @@
+// The tree is proved against its book of ways to dial. These lemmas carry that over to the entries.
+part of keypad
+
+proof fn Directory.finds_matches(self, digits: [Digit], fit: Fit) {
+  claim every id: Int {
+    @tree.book.finds(digits, id, fit)
+      == (@entries.get(id) is some(entry) and entry.matches(digits, fit))
+  } by {
+    @tree.book.finds_by_ways(digits, id, fit)
+  }
+
+  claim every id: Int {
+    @tree.book.completes(digits, id, fit)
+      == (@entries.get(id) is some(entry) and entry.is_spelled_by(digits, fit))
+  } by {
+    @tree.book.finds_by_ways(digits, id, fit)
+  }
+}
+
+proof fn Directory.counts_agree(self, digits: [Digit], fit: Fit) {
+  claim @count(digits, fit) == @tree.book.count(digits, fit)
+  claim (@count(digits, fit) > 0) == @tree.book.has_match(digits, fit)
+
+  @finds_matches(digits, fit)
+  unfold @count(digits, fit)
+  unfold @tree.book.count(digits, fit)
+  count_by_id(
+    @entries,
+    entry => entry.matches(digits, fit),
+    matching.id_limit(@tree.book.ways),
+    id => @tree.book.finds(digits, id, fit),
+  )
+  prove every way in @tree.book.ways {
+    if fits(digits, way.keys, fit) { @tree.book.finds(digits, way.entry, fit) }
+  }
+}
+
+proof fn count_by_id(
+  entries: [Entry],
+  matches: fn(Entry) -> Bool,
+  limit: Int,
+  is_found: fn(Int) -> Bool,
+) {
+  require limit >= 0
+  require every id, entry in entries { matches(entry) == (id < limit and is_found(id)) }
+  require every id in entries.size..limit { not is_found(id) }
+  decreases entries.size + limit
+  claim entries.count(matches) == range_list(0, limit).filter(is_found).size
+
+  if limit > entries.size {
+    count_by_id(entries, matches, limit - 1, is_found)
+  } else if entries.size > 0 {
+    count_by_id(entries[..entries.size - 1], matches, min(limit, entries.size - 1), is_found)
+  }
+}
+
+proof fn Call.agrees_with_book(self, fit: Fit) {
+  spec book = @directory.tree.book
+
+  claim @count(fit) == book.count(@dialed, fit)
+    and (@count(fit) > 0) == book.has_match(@dialed, fit)
+  claim if fit == :exact or not book.has_match(@dialed, :exact) {
+    @is_too_many(fit) == (@count(fit) > @menu_size and book.can_separate(@dialed, fit))
+  }
+
+  @directory.counts_agree(@dialed, fit)
+  if book.can_separate(@dialed, fit) {
+    more = Digits { digits: digits_to_fewer(book, @dialed, @count(fit), fit) }
+    @directory.counts_agree(@dialed + more.digits, fit)
+    @is_separated_by(more, fit)
+  } else if fit == :exact or not book.has_match(@dialed, :exact) {
+    prove every more: Digits {
+      not (0 < @directory.count(@dialed + more.digits, fit) < @count(fit))
+    } by {
+      @directory.counts_agree(@dialed + more.digits, fit)
+      never_fewer(book, @dialed, more.digits, @count(fit), fit)
+    }
+  }
+}
+
+proof fn Call.is_separated_by(self, more: Digits, fit: Fit) {
+  require 0 < @directory.count(@dialed + more.digits, fit) < @count(fit)
+  claim @is_too_many(fit) == (@count(fit) > @menu_size)
+}
+
+// Some more digits that leave fewer matches than `count`, and not none.
+spec fn digits_to_fewer(book: Book, digits: [Digit], count: Int, fit: Fit) -> [Digit] {
+  opaque
+
+  require book.can_leave_fewer(digits, count, fit)
+  decreases max(matching.longest(book.ways) + 1 - digits.size, 0)
+  claim book.has_match(digits + result, fit) and book.count(digits + result, fit) < count
+
+  unfold book.can_leave_fewer(digits, count, fit)
+  prove every key in 0..10 { range_list(0, 10)[key] == key }
+  next = range_list(0, 10)
+      .find_where(key => 0 <= key < 10 and book.can_leave_fewer(digits + [Digit(key)], count, fit))
+    else return []
+  rest = digits_to_fewer(book, digits + [Digit(next)], count, fit)
+  prove digits + ([Digit(next)] + rest) == digits + [Digit(next)] + rest
+  [Digit(next)] + rest
+}
+
+proof fn never_fewer(book: Book, digits: [Digit], more: [Digit], count: Int, fit: Fit) {
+  require not book.can_leave_fewer(digits, count, fit)
+    and (fit == :exact or not book.has_match(digits, :exact))
+  decreases more.size
+  claim not book.has_match(digits + more, fit) or book.count(digits + more, fit) >= count
+
+  unfold book.can_leave_fewer(digits, count, fit)
+  if not book.has_match(digits, fit) {
+    book.no_match_is_final(digits, more, fit)
+  } else if more.first() is some(key) {
+    never_fewer(book, digits + [key], more[1..], count, fit)
+    prove digits + [key] + more[1..] == digits + more
+  }
+}
+
+proof fn Call.offer_is_list(self, ids: [Int], fit: Fit) {
+  require @directory.tree.book.is_offer(ids, @dialed, fit)
+  claim @is_list(ids, fit)
+
+  @directory.finds_matches(@dialed, fit)
+  @directory.counts_agree(@dialed, fit)
+  @directory.tree.book.offer_has_count(ids, @dialed, fit)
+}
