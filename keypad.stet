@@ -2,7 +2,7 @@
 
 pub module
 
-part calls, proofs/calls
+part calls, promises, proofs/calls
 
 import ./letters
 import ./matching { Book, Fit, Id, fits }

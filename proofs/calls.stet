@@ -124,3 +124,79 @@ proof fn Call.offer_is_list(self, ids: [Int], fit: Fit) {
   @directory.counts_agree(@dialed, fit)
   @directory.tree.book.offer_has_count(ids, @dialed, fit)
 }
+
+proof fn Directory.names_are_ways(self, id: Int, keys: [Digit]) {
+  require 0 <= id < @entries.size
+  claim @is_name_of(id, keys) == ways_to_dial(@entries[id].names()).has(keys)
+
+  ways_spell_names(@entries[id].names(), keys)
+}
+
+proof fn ways_spell_names(all: [Name], keys: [Digit]) {
+  claim ways_to_dial(all).has(keys) == any name in all { spell(keys, name) }
+
+  if all.last() is some(last) {
+    ways_spell_names(all[..all.size - 1], keys)
+    prove ways_to_dial(all) == ways_to_dial(all[..all.size - 1]) + ways_to_dial([last])
+    prove ways_to_dial([last]).has(keys) == spell(keys, last)
+  }
+}
+
+proof fn fits_by_count(digits: [Digit], keys: [Digit]) {
+  claim fits(digits, keys, :exact) == (wrong_digits(digits, keys) == 0)
+  claim fits(digits, keys, :one_wrong) == (wrong_digits(digits, keys) == 1)
+
+  none_or_one(digits.size, at => digits.get(at) != keys.get(at))
+}
+
+proof fn none_or_one(limit: Int, is_wrong: fn(Int) -> Bool) {
+  spec count = range_list(0, limit).count(is_wrong)
+
+  claim (count == 0) == every at in 0..limit { not is_wrong(at) }
+  claim (count == 1) == any wrong in 0..limit {
+    every at in 0..limit { is_wrong(at) == (at == wrong) }
+  }
+
+  if limit > 0 { none_or_one(limit - 1, is_wrong) }
+}
+
+proof fn Call.is_counted(self, id: Int, keys: [Digit], fit: Fit) {
+  require @directory.entries.get(id) is some(entry) and ways_to_dial(entry.names()).has(keys)
+  require fits(@dialed, keys, fit)
+  claim @directory.entries[id].matches(@dialed, fit) and @count(fit) > 0
+
+  unfold @directory.count(@dialed, fit)
+}
+
+proof fn Call.has_a_name(self, id: Int, fit: Fit) {
+  require @directory.entries.get(id) is some(entry) and entry.matches(@dialed, fit)
+  claim any keys: Digits {
+    @directory.is_name_of(id, keys.digits)
+      and wrong_digits(@dialed, keys.digits) == Int(fit == :one_wrong)
+  }
+
+  if ways_to_dial(@directory.entries[id].names()).first_where(way => fits(@dialed, way, fit))
+      is some(digits) {
+    keys = Digits { digits }
+    @directory.names_are_ways(id, keys.digits)
+    fits_by_count(@dialed, keys.digits)
+  }
+}
+
+proof fn Call.stays_unmatched(self, later: Call) {
+  require identical(later.directory, @directory) and @dialed.is_prefix_of(later.dialed)
+  claim if @count(:exact) == 0 and @count(:one_wrong) == 0 {
+    later.count(:exact) == 0 and later.count(:one_wrong) == 0
+  }
+
+  more = later.dialed[@dialed.size..]
+  prove @dialed + more == later.dialed
+  @agrees_with_book(:exact)
+  prove every fit: Fit {
+    if @count(:exact) == 0 and @count(fit) == 0 { later.count(fit) == 0 }
+  } by {
+    @agrees_with_book(fit)
+    later.agrees_with_book(fit)
+    @directory.tree.book.no_match_is_final(@dialed, more, fit)
+  }
+}

@@ -1,0 +1,84 @@
+// What must never happen to a caller. These are worded from the caller's side, without the terms
+// that the claims in calls.stet use, so that a mistake in one of those terms would show here.
+part of keypad
+
+spec fn offered(answer: Answer) -> [Int] {
+  match answer {
+    :menu(ids) | :near_misses(ids) => ids
+    :listen | :no_match => []
+  }
+}
+
+// Whether the keys spell the name, with a surname first or last.
+spec fn spell(keys: [Digit], name: Name) -> Bool {
+  match name {
+    :clinic(text) => keys == keys_of(text)
+    :person(given, surname) =>
+      keys == keys_of(given) + keys_of(surname) or keys == keys_of(surname) + keys_of(given)
+  }
+}
+
+spec fn Directory.is_name_of(self, id: Int, keys: [Digit]) -> Bool {
+  @entries.get(id) is some(entry)
+    and (spell(keys, entry.name) or any alias in entry.aliases { spell(keys, alias) })
+}
+
+// How many of the digits differ from the keys, or none if there are more digits than keys.
+spec fn wrong_digits(digits: [Digit], keys: [Digit]) -> Int? {
+  if digits.size > keys.size { return none }
+  range_list(0, digits.size).count(at => digits.get(at) != keys.get(at))
+}
+
+// Whoever has started to spell a name is never offered a list without it, and gets it by finishing.
+pub proof fn a_spelled_name_is_never_lost(call: Call, id: Int, keys: [Digit]) {
+  require call.directory.is_name_of(id, keys) and call.dialed.is_prefix_of(keys)
+  claim call.answer() is :listen or (call.answer() is :menu(ids) and ids.has(id))
+  claim call.finish() is :menu(ids) and ids.has(id)
+
+  call.directory.names_are_ways(id, keys)
+  call.is_counted(id, keys, :exact)
+}
+
+// After one slip, the name is still offered, unless the digits now start some name exactly.
+pub proof fn one_slip_is_forgiven(call: Call, id: Int, keys: [Digit]) {
+  require call.directory.is_name_of(id, keys) and wrong_digits(call.dialed, keys) == 1
+  claim call.match_count() > 0 or (call.finish() is :near_misses(ids) and ids.has(id))
+  claim call.answer() is not :no_match
+
+  call.directory.names_are_ways(id, keys)
+  fits_by_count(call.dialed, keys)
+  call.is_counted(id, keys, :one_wrong)
+}
+
+// Everyone in a menu has a name that the digits start, and a near miss is just one digit off.
+pub proof fn no_stranger_is_offered(call: Call, id: Int) {
+  spec allowed = if call.finish() is :menu(_) { 0 } else { 1 }
+
+  require offered(call.answer()).has(id) or offered(call.finish()).has(id)
+
+  claim any keys: Digits {
+    call.directory.is_name_of(id, keys.digits) and wrong_digits(call.dialed, keys.digits) == allowed
+  }
+
+  call.has_a_name(id, call.closest_fit())
+}
+
+// A caller never hears an entry twice, or a list with nobody in it.
+pub proof fn no_list_repeats_or_is_empty(call: Call, answer: Answer) {
+  require answer == call.answer() or answer == call.finish()
+  claim offered(answer).all_distinct(id => id)
+  claim answer is :listen | :no_match or offered(answer).size > 0
+}
+
+// A caller is never kept dialing when the list would already fit in a menu.
+pub proof fn no_menu_is_late(call: Call) {
+  claim if call.answer() is :listen { offered(call.finish()).size > call.menu_size }
+}
+
+// A caller is only turned away if dialing on couldn't have helped.
+pub proof fn no_match_is_final(call: Call, later: Call) {
+  require identical(later.directory, call.directory) and call.dialed.is_prefix_of(later.dialed)
+  claim if call.answer() is :no_match { later.answer() is :no_match }
+
+  call.stays_unmatched(later)
+}
