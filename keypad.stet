@@ -89,6 +89,9 @@ pub fn pack(entries: [Entry]) -> Directory fails BadName {
     every id, entry in entries { result.entry(id) == entry }
   }
 
+  claim never panics except ["deep recursion"]
+  claim terminates
+
   var builder = Builder {}
   for id, entry in entries {
     invariant builder.has(entries[..id])

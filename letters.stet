@@ -51,6 +51,9 @@ pub fn dialed_as(character: Char) -> Text? {
     every byte in dialed.bytes { byte is 'a'..='z' | '0'..='9' }
   }
 
+  claim never panics
+  claim terminates
+
   // Modifier letters, such as the ʻ in Keʻala, look like punctuation to a caller.
   is_letter = unicode.is_letter(character) and unicode.category(character) != :modifier_letter
   if not is_letter and not unicode.is_digit(character) { return "" }

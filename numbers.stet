@@ -10,13 +10,16 @@ pub type Width = Int where 0 <= it <= 7
 pub const padding = 8
 
 pub fn width_of(largest: Size) -> Width {
+  require largest < 1 << 56
   claim result == width_for(largest)
+  claim never panics
 
   (u64(largest).bit_width() + 7) / 8
 }
 
 pub fn put(edit bytes: List<u8>, number: Size, width: Width) {
-  require width_of(number) <= width
+  require number < 1 << 56 and width_of(number) <= width
+  proved require fits(number, width)
   claim bytes == old bytes + fixed(number, width)
 
   for i in 0..width { bytes.push(u8.wrap(number >> (i * 8))) }

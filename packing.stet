@@ -61,6 +61,10 @@ pub fn Builder.pack(take self) -> (Tree, List<Int>) {
   var bytes = take packer.reversed
   bytes.reverse()
   prove bytes == layout.branch([])
+  prove every way in book.ways { 0 <= layout.node_at(way.keys) < bytes.size } by {
+    layout.branches_nest([], way.keys)
+  }
+
   ends = packer.ends.map(from_end => bytes.size - from_end)
   bytes.grow_by(numbers.padding, 0)
   bytes.shrink_to_fit()
@@ -100,6 +104,8 @@ fn Packer.pack_branch(
     and head_of(@book, head) == head
   proved require @reversed.size == layout.branch([]).size - layout.branch_end(head)
   proved require @ends.size == @book.ways.size and routes.size <= @spare.size
+  proved require every way in @book.ways { numbers.fits(way.entry, @id_width) }
+  decreases @keys_after(depth)
   claim @spare.size == old @spare.size and @ends.size == old @ends.size
   claim @keys == old @keys and @book == old @book and @id_width == old @id_width
   claim @reversed == old @reversed + layout.branch(head).reversed()
@@ -107,6 +113,7 @@ fn Packer.pack_branch(
   claim result.count == @book.count(head, :exact)
     and result.can_separate == @book.can_separate(head, :exact)
   claim layout.has_ends(@ends, old @ends, head)
+  claim never panics except ["deep recursion"]
 
   fork = @find_fork(routes, depth, head)
   spec stem = stem_of(@book, head)
@@ -115,6 +122,7 @@ fn Packer.pack_branch(
     layout.to_stem(head)
     same_group(group, @keys, @book, head, stem)
     group_count(group, @keys, @book, stem)
+    group_keys(group, @keys, @book, stem)
   }
 
   label_at = (routes.first()?.start else 0) + depth
@@ -163,6 +171,7 @@ fn Packer.pack_branch(
   proof {
     @book.separated_by_some_key(stem)
     own_group(group, @keys, @book, stem)
+    own_ids_are_completed(@book, stem)
     label_is_stored(group, @keys, @book, head)
     unfold layout.branch(head)
   }
@@ -190,7 +199,10 @@ fn Packer.put_node(
   proved require children.are(fields.children, @reversed.size - fields.children.bytes.size)
   proved require count == fields.count and can_separate == fields.can_separate
   proved require entries_of(own) == fields.own
+  proved require every route in own { numbers.fits(route.entry, @id_width) }
+  proved require 0 <= count <= 1 << 48 and fields.children.bytes.size <= @reversed.size
   claim @reversed == old @reversed + fields.bytes(@id_width).reversed()
+  claim never panics
 
   node_end = @reversed.size
   is_tip = children.keys == 0 and count == 1
@@ -212,6 +224,8 @@ fn Packer.put_node(
 
 // Notes that some routes end at the node that has just been written.
 fn Packer.mark_ends(edit self, routes: [Route]) {
+  proved require every route in routes { 0 <= route.number < @ends.size }
+  claim never panics
   claim @ends.size == old @ends.size
   claim every number, end in @ends {
     end
@@ -255,6 +269,11 @@ fn Packer.find_fork(self, routes: [Route], depth: Int, head: ProofOnly<List<Digi
 // end there go last. The sort is stable, which keeps the routes of an entry next to each other.
 fn Packer.sort_by_key(edit self, edit routes: [Route], position: Int) -> [Int; 11] {
   proved require routes.size <= @spare.size
+  proved require every route in routes {
+    @keys.get(route.start + position) is some(key) and key <= end_of_route
+  }
+
+  claim never panics
   claim @spare.size == old @spare.size
   claim every high in 0..11 {
     every low in 0..=high { 0 <= result[low] <= result[high] <= routes.size }

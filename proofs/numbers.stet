@@ -5,6 +5,9 @@ pub spec fn width_for(largest: Int) -> Width {
   opaque
 
   claim if 0 <= largest < 1 << 56 { fits(largest, result) }
+  claim every width: Width {
+    if fits(largest, width) { result <= width }
+  }
 
   if 0 <= largest < 1 << 56 { (u64(largest).bit_width() + 7) / 8 } else { 7 }
 }

@@ -240,6 +240,7 @@ proof fn own_group(routes: [Route], keys: [u8], book: Book, stem: [Digit]) {
   require is_group(routes, keys, book, stem)
 
   claim entries_of(own) == own_ids(book, stem)
+  claim every route in own { book.ways.get(route.number)?.entry == route.entry }
   claim every number, way in book.ways {
     (way.keys == stem) == any route in own { route.number == number }
   }
@@ -378,3 +379,6 @@ proof fn Layout.ends_of_node(self, first: [Int], before: [Int], ends: [Int], hea
   unfold @has_ends_from(before, first, stem, 0)
   unfold @has_ends(ends, first, head)
 }
+
+// The most keys that a route can have after its first `depth`.
+spec fn Packer.keys_after(self, depth: Int) -> Int { max(matching.longest(@book.ways) - depth, 0) }
