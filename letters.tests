@@ -16,3 +16,26 @@ test "punctuation and separate accents aren't dialed" {
 test "a letter of another script has no key" {
   for character in "王Жع".chars { expect dialed_as(character) is none }
 }
+
+// The proofs take `dialed_as` at its word, so these two say what it should give.
+test "an ASCII letter or digit is dialed as itself, and the rest of ASCII isn't dialed" {
+  for code in 0..128 {
+    byte = u8(code)
+    expected = if byte.is_letter() or byte.is_digit() { "{Char(byte.lower_ascii())}" } else { "" }
+    expect dialed_as(Char(byte)) == expected
+  }
+}
+
+test "the accented letters of European and Vietnamese names are dialed as the plain ones" {
+  families = [
+    "aÀÁÂÃÄÅàáâãäåĀāĂăĄąẠạẢảẤấẦầẨẩẪẫẬậẮắẰằẲẳẴẵẶặ", "cÇçĆćĈĉĊċČč", "dĎďĐđ",
+    "eÈÉÊËèéêëĒēĔĕĖėĘęĚěẸẹẺẻẼẽẾếỀềỂểỄễỆệ", "gĜĝĞğĠġĢģ", "hĤĥĦħ", "iÌÍÎÏìíîïĨĩĪīĬĭĮįİỈỉỊị", "jĴĵ",
+    "kĶķ", "lĹĺĻļĽľĿŀŁł", "nÑñŃńŅņŇň", "oÒÓÔÕÖØòóôõöøŌōŎŏŐőƠơỌọỎỏỐốỒồỔổỖỗỘộỚớỜờỞởỠỡỢợ", "rŔŕŖŗŘř",
+    "sŚśŜŝŞşŠšȘș", "tŢţŤťŦŧȚț", "uÙÚÛÜùúûüŨũŪūŬŭŮůŰűŲųƯưỤụỦủỨứỪừỬửỮữỰự", "wŴŵ", "yÝýÿŶŷŸỲỳỴỵỶỷỸỹ",
+    "zŹźŻżŽž",
+  ]
+
+  for family in families {
+    for character in family.chars { expect dialed_as(character) == family[..1] }
+  }
+}
