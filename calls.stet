@@ -38,7 +38,6 @@ pub fn Directory.start_call(self, menu_size: MenuSize = default_menu_size) -> Ca
   claim never panics
   claim terminates
 
-  prove @size() == 0 or @tree.book.ways_to(0).size > 0
   proof @tree.has_root()
   Call {
     directory: self,
@@ -98,7 +97,6 @@ pub fn Call.press(edit self, digit: Digit) -> Answer {
 fn Call.advance(edit self, digit: Digit) {
   claim @dialed == old @dialed + [digit]
 
-  proof @directory.tree.has_root()
   tree = @directory.tree
   match edit @position {
     :exact(place) => if tree.after(place, digit) is some(next) {
@@ -208,10 +206,6 @@ pub fn Call.finish(self) -> Answer {
       :menu(ids)
     }
     :astray(places) if places.is_empty() => :no_match
-    :astray(places) => {
-      ids = near.entries(@directory.tree, places, @dialed)
-      proof @offer_is_list(ids, :one_wrong)
-      :near_misses(ids)
-    }
+    :astray(places) => :near_misses(near.entries(@directory.tree, places, @dialed))
   }
 }

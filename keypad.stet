@@ -94,11 +94,11 @@ pub fn pack(entries: [Entry]) -> Directory fails BadName {
 
   var builder = Builder {}
   for id, entry in entries {
+    // The builder has the names and the ways to dial of the entries so far, and no others.
     invariant builder.has(entries[..id])
     invariant every done in entries[..id] { done.can_be_dialed() }
 
     builder.add_entry(id, entry, proof_only(entries[..id]))
-    prove entries[..id] + [entry] == entries[..=id]
   }
 
   (tree, route_ends) = (take builder.routes).pack()

@@ -34,7 +34,6 @@ pub fn Names.first(self, tree: Tree, entry: Int) -> Name {
   claim @of(entry).first() == result
   claim never panics
 
-  proof names_are_together(@added, entry)
   var at = @start(entry)
   @read_name(tree, edit at, proof_only(first_of(@added, entry)))
 }
@@ -68,12 +67,6 @@ fn Names.start(self, entry: Int) -> Int {
   claim result == @record_at(first_of(@added, entry))
   claim never panics
 
-  proof unfold numbers.has_row(
-    @starts,
-    0,
-    starts_of(@added, @route_ends, @entry_count + 1),
-    @start_width,
-  )
   numbers.load(@starts, entry * @start_width, @start_width)
 }
 

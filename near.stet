@@ -14,8 +14,8 @@ pub fn places(tree: Tree, digits: [Digit]) -> List<Place> {
 
   var found = List<Place>(), exact = root
   for at, digit in digits {
+    // The digits so far lead to `exact`, and every slip among them has been found.
     invariant tree.has(exact) and exact.keys == digits[..at]
-    invariant every place in found { is_near(tree, place, digits) }
     invariant every way in tree.book.ways {
       every wrong in 0..at {
         if slips_at(digits, way.keys, wrong) { passes(found, way.keys) }
@@ -23,11 +23,6 @@ pub fn places(tree: Tree, digits: [Digit]) -> List<Place> {
     }
 
     add_slips(tree, exact, digits, at, edit found)
-    prove every way in tree.book.ways {
-      every wrong in at + 1..digits.size {
-        if slips_at(digits, way.keys, wrong) { is_start(exact.keys + [digit], way.keys) }
-      }
-    }
 
     exact = tree.after(exact, digit) else break
   }
@@ -46,18 +41,8 @@ inline fn add_slips(tree: Tree, exact: Place, digits: [Digit], at: Int, edit fou
 
   claim never panics
 
-  prove every way in tree.book.ways {
-    if slips_at(digits, way.keys, at) {
-      is_start(exact.keys + [way.keys[at]], way.keys)
-        and tree.book.has_match(exact.keys + [way.keys[at]], :exact)
-    }
-  }
-
   var others = tree.next_keys(exact) & ~(u16(1) << digits[at])
   while others != 0 {
-    invariant others < 1 << 10 and not has_key(others, digits[at])
-    invariant (old found).is_prefix_of(found)
-      and every place in found { is_near(tree, place, digits) }
     invariant every way in tree.book.ways {
       if slips_at(digits, way.keys, at) { has_key(others, way.keys[at]) or passes(found, way.keys) }
     }
@@ -68,11 +53,6 @@ inline fn add_slips(tree: Tree, exact: Place, digits: [Digit], at: Int, edit fou
     other = Digit(others.trailing_zeros())
     spec changed = digits[..at] + [other] + digits[at + 1..]
     prove slips_at(digits, changed, at)
-    prove every way in tree.book.ways {
-      is_start(changed, way.keys) == (slips_at(digits, way.keys, at) and way.keys[at] == other)
-    } by {
-      changing_one_digit(digits, at, other, way.keys)
-    }
 
     if follow(tree, exact, other, digits[at + 1..]) is some(place) { found.push(place) }
     others &= others - 1
@@ -95,7 +75,6 @@ fn follow(tree: Tree, start: Place, first: Digit, rest: [Digit]) -> Place? {
   for at, digit in rest {
     invariant tree.has(place) and place.keys == start.keys + [first] + rest[..at]
 
-    prove is_start(place.keys + [digit], keys)
     place = try tree.after(place, digit)
   }
 
@@ -113,7 +92,6 @@ pub fn advance(tree: Tree, edit group: List<Place>, digit: Digit, digits: ProofO
     invariant 0 <= kept <= i and group.size == old group.size and group[i..] == (old group)[i..]
     invariant is_advanced(tree, group[..kept], (old group)[..i], digit)
 
-    prove group[i] == (old group)[i]
     group[kept] = tree.after(group[i], digit) else continue
     kept += 1
   }
@@ -132,7 +110,6 @@ pub fn entries(tree: Tree, group: [Place], digits: ProofOnly<List<Digit>>) -> Li
 
   claim never panics
 
-  proof has_the_near_misses(tree, group, digits)
   tree.entries(group)
 }
 
@@ -152,8 +129,9 @@ pub fn should_listen(
 
   var at_least = 0, at_most = i128(0)
   for at, place in group {
-    invariant at_most == total_count(book, group[..at]) and 0 <= at_most <= at * (1 << 48)
+    // The true count is between the largest of the places' counts and their sum.
     invariant at_least <= book.count(digits, :one_wrong)
+      and at_most == total_count(book, group[..at])
 
     proof count_is_between(tree, group, digits)
     count = tree.count(place)
@@ -201,8 +179,6 @@ fn can_narrow(tree: Tree, start: [Place], count: Int, dialed: ProofOnly<List<Dig
     if keys == 0 {
       if entries(tree, group, digits).size < count { return true }
       fork = forks.pop() else return false
-      prove fork.is_sound(tree)
-      proof unfold fork.is_sound(tree)
       keys = fork.keys_left
       digits = fork.digits
       group = fork.group
@@ -215,7 +191,6 @@ fn can_narrow(tree: Tree, start: [Place], count: Int, dialed: ProofOnly<List<Dig
     key = Digit(keys.trailing_zeros())
     advance(tree, edit group, key, digits)
     digits = proof_only(digits + [key])
-    prove group.size > 0 by { has_the_near_misses(tree, group, digits) }
   }
 }
 
@@ -228,7 +203,6 @@ inline fn next_keys(tree: Tree, group: [Place], digits: ProofOnly<List<Digit>>) 
 
   var keys = u16(0)
   for at, place in group {
-    invariant keys < 1 << 10
     invariant every key: Digit {
       has_key(keys, key)
         == any done in group[..at] { tree.book.has_match(done.keys + [key], :exact) }

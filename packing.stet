@@ -42,11 +42,7 @@ pub fn Builder.pack(take self) -> (Tree, List<Int>) {
   Builder { keys, routes, book } = take self
   id_width = numbers.width_of(routes.last()?.entry else 0)
   spec layout = Layout { book, id_width }
-  prove every number, way in book.ways {
-    way.entry == routes[number].entry and numbers.fits(way.entry, id_width)
-  }
 
-  prove is_group(routes, keys, book, []) and layout.node_at([]) == 0 and head_of(book, []) == []
   var sorted = routes
   var packer = Packer {
     keys,
@@ -60,7 +56,6 @@ pub fn Builder.pack(take self) -> (Tree, List<Int>) {
 
   var bytes = take packer.reversed
   bytes.reverse()
-  prove bytes == layout.branch([])
   prove every way in book.ways { 0 <= layout.node_at(way.keys) < bytes.size } by {
     layout.branches_nest([], way.keys)
   }
@@ -68,7 +63,6 @@ pub fn Builder.pack(take self) -> (Tree, List<Int>) {
   ends = packer.ends.map(from_end => bytes.size - from_end)
   bytes.grow_by(numbers.padding, 0)
   bytes.shrink_to_fit()
-  prove layout.is_in(bytes) by { unfold layout.is_in(bytes) }
   (Tree { bytes, id_width, book }, ends)
 }
 
@@ -120,9 +114,7 @@ fn Packer.pack_branch(
   spec group = routes
   proof {
     layout.to_stem(head)
-    same_group(group, @keys, @book, head, stem)
     group_count(group, @keys, @book, stem)
-    group_keys(group, @keys, @book, stem)
   }
 
   label_at = (routes.first()?.start else 0) + depth
@@ -132,8 +124,6 @@ fn Packer.pack_branch(
 
   var children = Children {}, can_separate = false
   for key in reverse 0..10 {
-    invariant @keys == old @keys and @book == old @book and @id_width == old @id_width
-    invariant @spare.size == old @spare.size and @ends.size == old @ends.size
     invariant routes[..starts[key]] == sorted[..starts[key]]
       and routes[starts[10]..] == sorted[starts[10]..]
     invariant @reversed == old @reversed + layout.children(stem, key).bytes.reversed()
@@ -145,7 +135,6 @@ fn Packer.pack_branch(
     proof {
       child_group(group, @keys, @book, stem, Digit(key))
       layout.to_child(stem, Digit(key))
-      unfold layout.children(stem, key)
     }
 
     spec ends = @ends
@@ -171,7 +160,6 @@ fn Packer.pack_branch(
   proof {
     @book.separated_by_some_key(stem)
     own_group(group, @keys, @book, stem)
-    own_ids_are_completed(@book, stem)
     label_is_stored(group, @keys, @book, head)
     unfold layout.branch(head)
   }
@@ -218,7 +206,6 @@ fn Packer.put_node(
     if is_new_entry(own, i) { numbers.put(edit @reversed, route.entry, @id_width) }
   }
 
-  prove @reversed == old @reversed + fields.bytes(@id_width) by { unfold fields.bytes(@id_width) }
   @reversed[node_end..].reverse()
 }
 
@@ -244,11 +231,6 @@ fn Packer.find_fork(self, routes: [Route], depth: Int, head: ProofOnly<List<Digi
   proved require is_group(routes, @keys, @book, head) and head.size == depth
   claim result == stem_of(@book, head).size
 
-  proof if routes.size == 0 {
-    unfold is_group(routes, @keys, @book, head)
-    unfold stem_of(@book, head)
-  }
-
   first = routes.first() else return depth
   var fork = depth
   spec var shared: List<Digit> = head
@@ -257,7 +239,6 @@ fn Packer.find_fork(self, routes: [Route], depth: Int, head: ProofOnly<List<Digi
     invariant stem_of(@book, shared) == stem_of(@book, head)
 
     proof label_step(routes, @keys, @book, shared)
-    proof group_keys(routes, @keys, @book, shared)
     key = @keys[first.start + fork]
     if key == end_of_route or routes.any(route => @keys[route.start + fork] != key) { return fork }
     fork += 1
@@ -336,9 +317,7 @@ fn Packer.sort_by_key(edit self, edit routes: [Route], position: Int) -> [Int; 1
 
 fn Packer.put_label(edit self, at: Int, size: Int, is_tip: Bool, label: ProofOnly<List<Digit>>) {
   proved require size == label.size and has_label(@keys, at, label)
-  claim @reversed == old @reversed + label_bytes(label, is_tip) by {
-    unfold label_bytes(label, is_tip)
-  }
+  claim @reversed == old @reversed + label_bytes(label, is_tip)
 
   numbers.put_varint(edit @reversed, size * 2 + Int(not is_tip))
   spec before = @reversed

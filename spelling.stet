@@ -145,7 +145,7 @@ fn Spelling.add_key(edit self, key: Digit, slot: Slot) {
   if at % 4 == 0 { @slots.push(0) }
   @slots[at / 4] |= slot << (at % 4 * 2)
   @keys.push(key)
-  prove every i in 0..at { slot_at(@slots, i) == slot_at(old @slots, i) } by { cases i % 4, at % 4 }
+  prove every i in 0..at { slot_at(@slots, i) == slot_at(old @slots, i) }
   proof later_keys_are_unread(old self, self, @shape)
 }
 

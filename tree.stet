@@ -107,7 +107,6 @@ pub fn Tree.keys_to(self, place: Place) -> List<Digit> {
   claim result == place.keys
   claim never panics
 
-  proof unfold @has(place)
   var keys = @route_to(place.node, place.keys)
   keys.truncate(keys.size - @node_of(place).label_size + place.passed)
   keys
@@ -144,11 +143,6 @@ pub fn Tree.entries(self, places: [Place]) -> List<Int> {
     invariant every id: Int { ending.has(id) == @ends_at(places[..at], id) }
 
     node = @node_of(place)
-    prove if place.passed == node.label_size {
-      node.stem == place.keys
-    } else {
-      every id: Int { not @book.completes(place.keys, id, :exact) }
-    }
 
     if place.passed == node.label_size { @add_own(node, edit ending) }
     @add_branch(place, edit all)
@@ -193,7 +187,6 @@ fn Tree.add_branch(self, place: Place, edit entries: List<Int>) {
 
   claim never panics
 
-  proof unfold @has(place)
   spec var branches: List<List<Digit>> = [place.keys]
   var at = place.node, unread = 1
   while unread > 0 {
@@ -294,7 +287,6 @@ inline fn Tree.node_of(self, place: Place) -> Node {
   claim result.label_size - place.passed == result.stem.size - place.keys.size and place.passed >= 0
   claim never panics
 
-  proof unfold @has(place)
   @node(place.node, place.keys)
 }
 

@@ -12,8 +12,6 @@ proof fn Directory.finds_matches(self, digits: [Digit], fit: Fit) {
   claim every id: Int {
     @tree.book.completes(digits, id, fit)
       == (@entries.get(id) is some(entry) and entry.is_spelled_by(digits, fit))
-  } by {
-    @tree.book.finds_by_ways(digits, id, fit)
   }
 }
 
@@ -22,8 +20,6 @@ proof fn Directory.counts_agree(self, digits: [Digit], fit: Fit) {
   claim (@count(digits, fit) > 0) == @tree.book.has_match(digits, fit)
 
   @finds_matches(digits, fit)
-  unfold @count(digits, fit)
-  unfold @tree.book.count(digits, fit)
   count_by_id(
     @entries,
     entry => entry.matches(digits, fit),
@@ -67,7 +63,6 @@ proof fn Call.agrees_with_book(self, fit: Fit) {
   if book.can_separate(@dialed, fit) {
     more = Digits { digits: digits_to_fewer(book, @dialed, @count(fit), fit) }
     @directory.counts_agree(@dialed + more.digits, fit)
-    @is_separated_by(more, fit)
   } else if fit == :exact or not book.has_match(@dialed, :exact) {
     prove every more: Digits {
       not (0 < @directory.count(@dialed + more.digits, fit) < @count(fit))
@@ -76,11 +71,6 @@ proof fn Call.agrees_with_book(self, fit: Fit) {
       never_fewer(book, @dialed, more.digits, @count(fit), fit)
     }
   }
-}
-
-proof fn Call.is_separated_by(self, more: Digits, fit: Fit) {
-  require 0 < @directory.count(@dialed + more.digits, fit) < @count(fit)
-  claim @is_too_many(fit) == (@count(fit) > @menu_size)
 }
 
 // Some more digits that leave fewer matches than `count`, and not none.
@@ -107,12 +97,8 @@ proof fn never_fewer(book: Book, digits: [Digit], more: [Digit], count: Int, fit
   decreases more.size
   claim not book.has_match(digits + more, fit) or book.count(digits + more, fit) >= count
 
-  unfold book.can_leave_fewer(digits, count, fit)
-  if not book.has_match(digits, fit) {
-    book.no_match_is_final(digits, more, fit)
-  } else if more.first() is some(key) {
+  if book.has_match(digits, fit) and more.first() is some(key) {
     never_fewer(book, digits + [key], more[1..], count, fit)
-    prove digits + [key] + more[1..] == digits + more
   }
 }
 
@@ -138,7 +124,6 @@ proof fn ways_spell_names(all: [Name], keys: [Digit]) {
   if all.last() is some(last) {
     ways_spell_names(all[..all.size - 1], keys)
     prove ways_to_dial(all) == ways_to_dial(all[..all.size - 1]) + ways_to_dial([last])
-    prove ways_to_dial([last]).has(keys) == spell(keys, last)
   }
 }
 
@@ -164,8 +149,6 @@ proof fn Call.is_counted(self, id: Int, keys: [Digit], fit: Fit) {
   require @directory.entries.get(id) is some(entry) and ways_to_dial(entry.names()).has(keys)
   require fits(@dialed, keys, fit)
   claim @directory.entries[id].matches(@dialed, fit) and @count(fit) > 0
-
-  unfold @directory.count(@dialed, fit)
 }
 
 proof fn Call.has_a_name(self, id: Int, fit: Fit) {
@@ -190,7 +173,6 @@ proof fn Call.stays_unmatched(self, later: Call) {
   }
 
   more = later.dialed[@dialed.size..]
-  prove @dialed + more == later.dialed
   @agrees_with_book(:exact)
   prove every fit: Fit {
     if @count(:exact) == 0 and @count(fit) == 0 { later.count(fit) == 0 }

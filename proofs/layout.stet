@@ -192,16 +192,8 @@ proof fn Layout.along_label(self, keys: [Digit]) {
 
   key = stem_of(@book, keys)[keys.size]
   next = keys + [key]
-  prove is_only_key(@book, keys, key)
-  prove stem_of(@book, next) == stem_of(@book, keys) by { unfold stem_of(@book, keys) }
-  prove next[..keys.size] == keys
-  unfold head_of(@book, next)
-  unfold @node_at(next)
   @book.same_count(keys, next)
   @book.separated_by_some_key(keys)
-  prove every other in 0..10 {
-    other == key or not @book.has_match(keys + [Digit(other)], :exact)
-  }
 
   prove @book.is_separated_by(keys, key) == @book.can_separate(next, :exact)
 }
@@ -213,8 +205,6 @@ proof fn Layout.to_stem(self, keys: [Digit]) {
   if keys.size < stem_of(@book, keys).size {
     @along_label(keys)
     @to_stem(keys + [stem_of(@book, keys)[keys.size]])
-  } else {
-    prove stem_of(@book, keys) == keys
   }
 }
 
@@ -226,11 +216,6 @@ proof fn Layout.to_child(self, stem: [Digit], key: Digit) {
   claim head_of(@book, head) == head and @node_at(head) == @child_at(stem, key)
   claim @child_at(stem, key + 1)
     == if @book.has_match(head, :exact) { @branch_end(head) } else { @node_at(head) }
-
-  prove head[..stem.size] == stem
-  unfold head_of(@book, head)
-  unfold @node_at(head)
-  unfold @children(stem, key)
 }
 
 spec fn Tree.layout(self) -> Layout { Layout { book: @book, id_width: @id_width } }

@@ -25,11 +25,6 @@ pub proof fn Book.same_count(self, digits: [Digit], other: [Digit]) {
   @more_digits_never_add(other, digits, :exact)
 }
 
-pub proof fn one_more_digit(digits: [Digit], digit: Digit, keys: [Digit]) {
-  claim is_start(digits + [digit], keys)
-    == (is_start(digits, keys) and keys.get(digits.size) == digit)
-}
-
 // Whether this key, or some digits after it, would separate the matches.
 pub spec fn Book.is_separated_by(self, digits: [Digit], key: Digit) -> Bool {
   next = digits + [key]
@@ -45,10 +40,7 @@ pub proof fn Book.separated_by_some_key(self, digits: [Digit]) {
       == @is_separated_by(digits, Digit(key))
   } by {
     @more_digits_never_add(digits, digits + [Digit(key)], :exact)
-    unfold @can_leave_fewer(digits + [Digit(key)], @count(digits, :exact), :exact)
   }
-
-  unfold @can_leave_fewer(digits, @count(digits, :exact), :exact)
 }
 
 // There's only one way to list some ids in ascending order.
@@ -86,7 +78,6 @@ pub proof fn Book.offer_has_count(self, ids: [Int], digits: [Digit], fit: Fit) {
   claim ids.size == @count(digits, fit) and ids.all_distinct(id => id)
   claim @has_match(digits, fit) == (ids.size > 0)
 
-  unfold @count(digits, fit)
   found = range_list(0, id_limit(@ways)).filter(entry => @finds(digits, entry, fit))
   prove every way in @ways {
     if fits(digits, way.keys, fit) { ids.has(way.entry) }
@@ -103,10 +94,6 @@ pub proof fn Book.finds_by_ways(self, digits: [Digit], id: Int, fit: Fit) {
   claim @finds(digits, id, fit) == any keys in @ways_to(id) { fits(digits, keys, fit) }
   claim @completes(digits, id, fit)
     == any keys in @ways_to(id) { fits(digits, keys, fit) and keys.size == digits.size }
-
-  prove every way in @ways {
-    if way.entry == id { @ways_to(id).has(way.keys) }
-  }
 }
 
 pub proof fn Book.no_match_is_final(self, digits: [Digit], more: [Digit], fit: Fit) {

@@ -88,11 +88,7 @@ proof fn names_are_together(added: [Waiting], entry: Int) {
 
   claim start <= end and names_of(added, entry) == added[start..end].map(name => name.parts.name)
 
-  prove start <= end
-  filter_none(added[..start], name => name.entry == entry)
   filter_all(added[start..end], name => name.entry == entry)
-  filter_none(added[end..], name => name.entry == entry)
-  prove added == added[..start] + added[start..end] + added[end..]
 }
 
 proof fn records_only_grow(added: [Waiting], route_ends: [Int], fewer: Int, more: Int) {
@@ -109,9 +105,6 @@ proof fn shape_reads_back(shapes: [u8], at: Int, shape: [u8]) {
 
   claim numbers.varint_at(shapes, at) == shape.size
     and shapes.slice(start, start + shape.size) == shape
-
-  numbers.both_appear(shapes, at, numbers.varint(shape.size), shape)
-  numbers.varint_reads_back(shapes, at, shape.size)
 }
 
 proof fn Names.record_reads_back(self, tree: Tree, number: Int) {
@@ -126,17 +119,5 @@ proof fn Names.record_reads_back(self, tree: Tree, number: Int) {
   claim @records.slice(numbers.varint_end(@records, second), @record_at(number + 1))
     == name.parts.slots
 
-  unfold @go_with(tree)
   records_only_grow(@added, @route_ends, number + 1, @added.size)
-  node = @route_ends[name.route]
-  prove appears_at(@records, name.record(@route_ends), at)
-  numbers.both_appear(
-    @records,
-    at,
-    numbers.varint(node) + numbers.varint(name.shape_at),
-    name.parts.slots,
-  )
-  numbers.both_appear(@records, at, numbers.varint(node), numbers.varint(name.shape_at))
-  numbers.varint_reads_back(@records, at, node)
-  numbers.varint_reads_back(@records, second, name.shape_at)
 }

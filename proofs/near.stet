@@ -29,45 +29,11 @@ spec fn is_advanced(tree: Tree, moved: [Place], group: [Place], digit: Digit) ->
     }
 }
 
-proof fn changing_one_digit(digits: [Digit], at: Int, other: Digit, keys: [Digit]) {
-  spec changed = digits[..at] + [other] + digits[at + 1..]
-
-  require 0 <= at < digits.size and other != digits[at]
-
-  claim is_start(changed, keys) == (slips_at(digits, keys, at) and keys[at] == other)
-
-  prove changed == digits.with_item_at(at, other)
-}
-
-proof fn slip_then_digit(digits: [Digit], digit: Digit, keys: [Digit]) {
-  require not is_start(digits, keys)
-  claim fits(digits + [digit], keys, :one_wrong)
-    == (fits(digits, keys, :one_wrong) and keys.get(digits.size) == digit)
-
-  prove not slips_at(digits + [digit], keys, digits.size)
-  prove every wrong in 0..digits.size {
-    slips_at(digits + [digit], keys, wrong)
-      == (slips_at(digits, keys, wrong) and keys.get(digits.size) == digit)
-  }
-}
-
 proof fn still_near(tree: Tree, moved: [Place], group: [Place], digits: [Digit], digit: Digit) {
   require are_near(tree, group, digits) and is_advanced(tree, moved, group, digit)
   claim are_near(tree, moved, digits + [digit])
 
-  prove every place in group { fits(digits + [digit], place.keys + [digit], :one_wrong) } by {
-    slip_then_digit(digits, digit, place.keys + [digit])
-  }
-
-  prove every way in tree.book.ways {
-    if fits(digits + [digit], way.keys, :one_wrong) { passes(moved, way.keys) }
-  } by {
-    slip_then_digit(digits, digit, way.keys)
-    if group.first_where(place => is_start(place.keys, way.keys)) is some(passed) {
-      prove is_start(passed.keys + [digit], way.keys)
-      prove tree.book.has_match(passed.keys + [digit], :exact)
-    }
-  }
+  prove every place in group { fits(digits + [digit], place.keys + [digit], :one_wrong) }
 }
 
 pub proof fn has_the_near_misses(tree: Tree, group: [Place], digits: [Digit]) {
@@ -85,30 +51,12 @@ pub proof fn has_the_near_misses(tree: Tree, group: [Place], digits: [Digit]) {
   }
 
   claim tree.book.has_match(digits, :one_wrong) == (group.size > 0)
-
-  prove every way in tree.book.ways {
-    passes(group, way.keys) == fits(digits, way.keys, :one_wrong)
-  }
 }
 
 proof fn leads_on(tree: Tree, group: [Place], digits: [Digit], key: Digit) {
   require are_near(tree, group, digits)
   claim tree.book.has_match(digits + [key], :one_wrong)
     == any place in group { tree.book.has_match(place.keys + [key], :exact) }
-
-  has_the_near_misses(tree, group, digits)
-  prove every way in tree.book.ways {
-    fits(digits + [key], way.keys, :one_wrong)
-      == any place in group { is_start(place.keys + [key], way.keys) }
-  } by {
-    slip_then_digit(digits, key, way.keys)
-    prove every place in group {
-      is_start(place.keys + [key], way.keys)
-        == (is_start(place.keys, way.keys) and way.keys.get(digits.size) == key)
-    } by {
-      matching.one_more_digit(place.keys, key, way.keys)
-    }
-  }
 }
 
 spec fn total_count(book: Book, group: [Place]) -> Int {
@@ -127,11 +75,6 @@ proof fn count_is_between(tree: Tree, group: [Place], digits: [Digit]) {
   has_the_near_misses(tree, group, digits)
   unfold tree.book.count(digits, :one_wrong)
   at_most_the_total(tree, group)
-  matching.fewer_pass(
-    limit,
-    id => tree.book.finds(digits, id, :one_wrong),
-    id => tree.is_under(group, id),
-  )
   prove every place in group { tree.book.count(place.keys, :exact) <= count } by {
     unfold tree.book.count(place.keys, :exact)
     matching.fewer_pass(
@@ -206,23 +149,11 @@ proof fn narrows_at_an_end(tree: Tree, group: [Place], digits: [Digit], keys: u1
 
   unfold book.can_leave_fewer(digits, count, :one_wrong)
   unfold narrows_by(book, digits, keys, count)
-  prove every key in 0..10 {
-    if book.can_leave_fewer(digits + [Digit(key)], count, :one_wrong) { has_key(keys, key) }
-  } by {
-    unfold book.can_leave_fewer(digits + [Digit(key)], count, :one_wrong)
-  }
 
   if keys != 0 {
-    lowest_key(keys)
     key = Digit(keys.trailing_zeros())
-    prove every way in book.ways {
-      if fits(digits + [key], way.keys, :one_wrong) { fits(digits, way.keys, :one_wrong) }
-    } by {
-      slip_then_digit(digits, key, way.keys)
-    }
 
     book.more_digits_never_add(digits, digits + [key], :one_wrong)
-    unfold book.can_leave_fewer(digits + [key], count, :one_wrong)
   }
 }
 
@@ -259,10 +190,6 @@ proof fn lowest_key_first(book: Book, digits: [Digit], keys: u16, count: Int) {
   claim narrows_by(book, digits, keys, count)
     == (book.can_leave_fewer(next, count, :one_wrong)
       or (left != 0 and narrows_by(book, digits, left, count)))
-
-  lowest_key(keys)
-  unfold narrows_by(book, digits, keys, count)
-  unfold narrows_by(book, digits, left, count)
 }
 
 proof fn fewer_than_more(book: Book, digits: [Digit], low: Int, high: Int) {
@@ -270,8 +197,6 @@ proof fn fewer_than_more(book: Book, digits: [Digit], low: Int, high: Int) {
   decreases max(matching.longest(book.ways) + 1 - digits.size, 0)
   claim book.can_leave_fewer(digits, high, :one_wrong)
 
-  unfold book.can_leave_fewer(digits, low, :one_wrong)
-  unfold book.can_leave_fewer(digits, high, :one_wrong)
   prove every key in 0..10 {
     if book.can_leave_fewer(digits + [Digit(key)], low, :one_wrong) {
       book.can_leave_fewer(digits + [Digit(key)], high, :one_wrong)
@@ -321,10 +246,4 @@ proof fn one_step_fewer(book: Book, digits: [Digit], keys: u16) {
   claim steps_for(book, digits.size, keys) < steps_from(book, digits.size)
   claim steps_for(book, digits.size, keys)
     == steps_for(book, digits.size, left) + steps_from(book, digits.size + 1)
-
-  lowest_key(keys)
-  prove digits.size <= matching.longest(book.ways)
-  prove keys.count_ones() == left.count_ones() + 1 and keys.count_ones() <= 16
-  unfold steps_for(book, digits.size, keys)
-  unfold steps_for(book, digits.size, left)
 }

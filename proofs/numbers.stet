@@ -64,14 +64,6 @@ pub spec fn has_row(bytes: [u8], at: Int, numbers: [Int], width: Width) -> Bool 
   every i, number in numbers { fixed_at(bytes, at + i * width, width) == number }
 }
 
-pub proof fn varint_reads_back(bytes: [u8], at: Int, number: Size) {
-  require appears_at(bytes, varint(number), at)
-  claim varint_at(bytes, at) == number and varint_end(bytes, at) == at + varint(number).size
-
-  unfold varint(number)
-  leb128.reads_back(bytes[at..], u64(number))
-}
-
 proof fn fixed_reads_back(bytes: [u8], at: Int, number: Int, width: Width) {
   require appears_at(bytes, fixed(number, width), at) and at + padding <= bytes.size
   require fits(number, width)
@@ -93,9 +85,4 @@ pub proof fn row_reads_back(bytes: [u8], at: Int, numbers: [Int], width: Width) 
     row_reads_back(bytes, at, before, width)
     fixed_reads_back(bytes, at + row(before, width).size, last, width)
   }
-}
-
-pub proof fn both_appear(bytes: [u8], at: Int, first: [u8], second: [u8]) {
-  require appears_at(bytes, first + second, at)
-  claim appears_at(bytes, first, at) and appears_at(bytes, second, at + first.size)
 }

@@ -67,7 +67,6 @@ spec fn are_sorted_starts(routes: [Route], keys: [u8], position: Int) -> Bool {
 proof fn sorted_starts_add_up(routes: [Route], keys: [u8], position: Int) {
   claim are_sorted_starts(routes, keys, position)
 
-  prove sorted_start(routes, keys, position, 0) == 0
   prove every key in 0..11 {
     sorted_start(routes, keys, position, key + 1)
       == sorted_start(routes, keys, position, key) + with_key(routes, keys, position, key).size
@@ -130,24 +129,8 @@ proof fn one_is_placed(
   )
 
   sorted_starts_add_up(routes, keys, position)
-  unfold is_placed(spare, start, routes, keys, position, key, at + 1)
   unfold is_placed(spare, end, routes, keys, position, moved, at + 1)
-  prove routes[at..] == [routes[at]] + routes[at + 1..]
-  prove with_key(routes[at + 1..], keys, position, moved).size
-    < with_key(routes, keys, position, moved).size
-  prove with_key(routes[at..], keys, position, key)
-    == (if key == moved { [routes[at]] } else { [] })
-      + with_key(routes[at + 1..], keys, position, key)
   prove key == moved or end <= start or end > sorted_start(routes, keys, position, key + 1)
-  unfold is_placed(
-    spare.with_item_at(end - 1, routes[at]),
-    start - Int(key == moved),
-    routes,
-    keys,
-    position,
-    key,
-    at,
-  )
 }
 
 // The routes' entries, without any that repeats the one before.
@@ -174,7 +157,6 @@ proof fn group_count(routes: [Route], keys: [u8], book: Book, head: [Digit]) {
   require is_group(routes, keys, book, head)
   claim entries_of(routes).size == book.count(head, :exact)
 
-  unfold is_group(routes, keys, book, head)
   entries_are_listed_once(routes)
   matching.ascending_is_filter(
     entries_of(routes),
@@ -189,17 +171,6 @@ proof fn group_keys(routes: [Route], keys: [u8], book: Book, head: [Digit]) {
   claim every route in routes {
     keys.get(route.start + head.size) == u8(keys_of(book, route).get(head.size) else end_of_route)
   }
-
-  unfold is_group(routes, keys, book, head)
-}
-
-proof fn same_group(routes: [Route], keys: [u8], book: Book, head: [Digit], longer: [Digit]) {
-  require is_group(routes, keys, book, head)
-  require every way in book.ways { is_start(head, way.keys) == is_start(longer, way.keys) }
-  claim is_group(routes, keys, book, longer)
-
-  unfold is_group(routes, keys, book, head)
-  unfold is_group(routes, keys, book, longer)
 }
 
 proof fn sorting_keeps_order(routes: [Route], keys: [u8], position: Int, key: Int) {
@@ -221,17 +192,6 @@ proof fn child_group(routes: [Route], keys: [u8], book: Book, stem: [Digit], key
 
   claim is_group(part, keys, book, stem + [key])
   claim book.has_match(stem + [key], :exact) == (part.size > 0)
-
-  unfold is_group(routes, keys, book, stem)
-  group_keys(routes, keys, book, stem)
-  sorting_keeps_order(routes, keys, stem.size, key)
-  prove every route in routes {
-    is_start(stem + [key], keys_of(book, route)) == (key_at(keys, route, stem.size) == key)
-  } by {
-    matching.one_more_digit(stem, key, keys_of(book, route))
-  }
-
-  unfold is_group(part, keys, book, stem + [key])
 }
 
 proof fn own_group(routes: [Route], keys: [u8], book: Book, stem: [Digit]) {
@@ -248,9 +208,6 @@ proof fn own_group(routes: [Route], keys: [u8], book: Book, stem: [Digit]) {
   unfold is_group(routes, keys, book, stem)
   group_keys(routes, keys, book, stem)
   sorting_keeps_order(routes, keys, stem.size, end_of_route)
-  prove every route in routes {
-    (keys_of(book, route) == stem) == (key_at(keys, route, stem.size) == end_of_route)
-  }
 
   entries_are_listed_once(own)
   matching.ascending_is_filter(
@@ -258,7 +215,6 @@ proof fn own_group(routes: [Route], keys: [u8], book: Book, stem: [Digit]) {
     matching.id_limit(book.ways),
     entry => book.completes(stem, entry, :exact),
   )
-  unfold own_ids(book, stem)
 }
 
 // A label goes on for as long as all the routes have the same key.
@@ -274,19 +230,6 @@ proof fn label_step(routes: [Route], keys: [u8], book: Book, head: [Digit]) {
         and is_group(routes, keys, book, head + [Digit(key)])
     }
   }
-
-  key = key_at(keys, routes[0], head.size)
-  group_keys(routes, keys, book, head)
-  unfold is_group(routes, keys, book, head)
-  prove every next: Digit {
-    is_only_key(book, head, next)
-      == every route in routes { key_at(keys, route, head.size) == next }
-  }
-
-  unfold stem_of(book, head)
-  if key < end_of_route and is_only_key(book, head, Digit(key)) {
-    same_group(routes, keys, book, head, head + [Digit(key)])
-  }
 }
 
 spec fn has_label(keys: [u8], at: Int, label: [Digit]) -> Bool {
@@ -299,9 +242,6 @@ proof fn label_is_stored(routes: [Route], keys: [u8], book: Book, head: [Digit])
   require is_group(routes, keys, book, stem)
 
   claim has_label(keys, (routes.first()?.start else 0) + head.size, stem[head.size..])
-
-  unfold is_group(routes, keys, book, stem)
-  if routes.size == 0 { unfold stem_of(book, head) }
 }
 
 // How far the node that some keys lead to is from the end of the tree.
@@ -356,10 +296,6 @@ proof fn Layout.ends_of_child(
   }
 
   claim @has_ends_from(ends, first, stem, key)
-
-  unfold @has_ends_from(before, first, stem, key + 1)
-  unfold @has_ends(ends, before, stem + [key])
-  unfold @has_ends_from(ends, first, stem, key)
 }
 
 proof fn Layout.ends_of_node(self, first: [Int], before: [Int], ends: [Int], head: [Digit]) {
@@ -375,9 +311,6 @@ proof fn Layout.ends_of_node(self, first: [Int], before: [Int], ends: [Int], hea
   }
 
   claim @has_ends(ends, first, head)
-
-  unfold @has_ends_from(before, first, stem, 0)
-  unfold @has_ends(ends, first, head)
 }
 
 // The most keys that a route can have after its first `depth`.

@@ -17,8 +17,6 @@ pub spec fn Tree.is_node_at(self, at: Int, keys: [Digit]) -> Bool {
 
 pub proof fn Tree.has_root(self) {
   claim if @book.has_match([], :exact) { @has(root) }
-
-  unfold @has(root)
 }
 
 pub spec fn has_key(keys: u16, key: Int) -> Bool { 0 <= key < 10 and (keys >> key) & 1 == 1 }
@@ -37,12 +35,10 @@ proof fn Layout.from_head(self, keys: [Digit]) {
   require @book.has_match(keys, :exact)
   claim @is_same_node(keys, head_of(@book, keys))
 
-  unfold head_of(@book, keys)
   if keys.size > 0 {
     before = keys[..keys.size - 1]
     @from_head(before)
     @after_key(before, keys[keys.size - 1])
-    prove before + [keys[keys.size - 1]] == keys
   }
 }
 
@@ -93,7 +89,6 @@ proof fn Layout.one_child(self, stem: [Digit], key: Digit) {
   }
 
   @later_children(stem, 0, key)
-  unfold @children(stem, key)
   ranks_add_up(all.keys, key)
   prove @children(stem, key).from_ends.size == all.from_ends.size - rank
 }
@@ -108,12 +103,6 @@ proof fn Layout.node_then_children(self, keys: [Digit]) {
     == @fields(keys).bytes(@id_width) + @children(stem_of(@book, keys), 0).bytes
 
   @from_head(keys)
-  unfold @branch(head_of(@book, keys))
-}
-
-proof fn appears_inside(bytes: [u8], outer: [u8], at: Int, inner: [u8], offset: Int) {
-  require appears_at(bytes, outer, at) and appears_at(outer, inner, offset)
-  claim appears_at(bytes, inner, at + offset)
 }
 
 proof fn Layout.branch_is_there(self, bytes: [u8], keys: [Digit]) {
@@ -123,26 +112,12 @@ proof fn Layout.branch_is_there(self, bytes: [u8], keys: [Digit]) {
 
   if keys.last() is some(key) {
     before = keys[..keys.size - 1]
-    prove before + [key] == keys
     @branch_is_there(bytes, before)
-    @after_key(before, key)
     if stem_of(@book, before) == before {
-      children = @children(before, 0).bytes
       @to_child(before, key)
       @one_child(before, key)
       @node_then_children(before)
-      numbers.both_appear(bytes, @node_at(before), @fields(before).bytes(@id_width), children)
-      appears_inside(
-        bytes,
-        children,
-        @child_at(before, 0),
-        @branch(keys),
-        @node_at(keys) - @child_at(before, 0),
-      )
     }
-  } else {
-    unfold @is_in(bytes)
-    prove head_of(@book, keys) == [] and @node_at(keys) == 0
   }
 }
 
@@ -191,23 +166,8 @@ proof fn fork_reads_back(bytes: [u8], at: Int, fields: Fields) {
 
   claim has_fork(bytes, at, at + fork.size, fields)
 
-  unfold fork_bytes(children, fields.count, fields.own.size, fields.can_separate)
-  flags = flags_of(children.keys, children.offset_width(), fields.own.size > 0, fields.can_separate)
-  start = [u8.wrap(flags), u8.wrap(flags >> 8)]
   count = numbers.varint(fields.count)
   own = if fields.own.size > 0 { numbers.varint(fields.own.size) } else { [] }
-  numbers.both_appear(
-    bytes,
-    at,
-    start + count + own,
-    numbers.row(children.offsets(), children.offset_width()),
-  )
-  numbers.both_appear(bytes, at, start + count, own)
-  numbers.both_appear(bytes, at, start, count)
-  numbers.varint_reads_back(bytes, at + 2, fields.count)
-  if fields.own.size > 0 {
-    numbers.varint_reads_back(bytes, at + 2 + count.size, fields.own.size)
-  }
 
   numbers.row_reads_back(
     bytes,
@@ -228,8 +188,6 @@ proof fn fields_read_back(bytes: [u8], at: Int, fields: Fields, id_width: number
   require every id in fields.own { numbers.fits(id, id_width) }
   claim has_fields(bytes, at, fields, id_width)
 
-  unfold fields.bytes(id_width)
-  header = fields.label.size * 2 + Int(not fields.is_tip())
   label = label_bytes(fields.label, fields.is_tip())
   fork = if fields.is_tip() {
     []
@@ -237,12 +195,6 @@ proof fn fields_read_back(bytes: [u8], at: Int, fields: Fields, id_width: number
     fork_bytes(fields.children, fields.count, fields.own.size, fields.can_separate)
   }
 
-  numbers.both_appear(bytes, at, label + fork, numbers.row(fields.own, id_width))
-  numbers.both_appear(bytes, at, label, fork)
-  unfold label_bytes(fields.label, fields.is_tip())
-  numbers.both_appear(bytes, at, numbers.varint(header), key_pairs(fields.label))
-  numbers.varint_reads_back(bytes, at, header)
-  unfold has_key_pairs(bytes, numbers.varint_end(bytes, at), fields.label)
   numbers.row_reads_back(bytes, at + label.size + fork.size, fields.own, id_width)
   if not fields.is_tip() { fork_reads_back(bytes, at + label.size, fields) }
 }
@@ -272,11 +224,6 @@ proof fn Layout.without_children(self, stem: [Digit]) {
   @book.separated_by_some_key(stem)
   prove every way in @book.ways {
     if is_start(stem, way.keys) { way.keys.size == stem.size }
-  } by {
-    if way.keys.get(stem.size) is some(key) {
-      prove not @book.has_match(stem + [key], :exact)
-      matching.one_more_digit(stem, key, way.keys)
-    }
   }
 
   filter_same(
@@ -284,7 +231,6 @@ proof fn Layout.without_children(self, stem: [Digit]) {
     entry => @book.completes(stem, entry, :exact),
     entry => @book.finds(stem, entry, :exact),
   )
-  unfold own_ids(@book, stem)
   unfold @book.count(stem, :exact)
 }
 
@@ -294,8 +240,6 @@ proof fn own_ids_are_completed(book: Book, stem: [Digit]) {
   claim every id: Int {
     if book.completes(stem, id, :exact) { own_ids(book, stem).has(id) }
   }
-
-  unfold own_ids(book, stem)
 }
 
 proof fn Layout.node_is_there(self, bytes: [u8], keys: [Digit]) {
@@ -307,13 +251,8 @@ proof fn Layout.node_is_there(self, bytes: [u8], keys: [Digit]) {
   claim if fields.is_tip() { fields.own.size == 1 and not fields.can_separate }
 
   @branch_is_there(bytes, keys)
-  @node_then_children(keys)
   @from_head(keys)
-  numbers.both_appear(bytes, @node_at(keys), fields.bytes(@id_width), fields.children.bytes)
   own_ids_are_completed(@book, stem_of(@book, keys))
-  prove bytes.size <= 1 << 48 and every id in fields.own { numbers.fits(id, @id_width) } by {
-    unfold @is_in(bytes)
-  }
 
   fields_read_back(bytes, @node_at(keys), fields, @id_width)
   if fields.is_tip() { @without_children(stem_of(@book, keys)) }
@@ -379,7 +318,6 @@ proof fn Tree.label_is_there(self, node: Node, index: Int) {
 
   label = @layout().fields(node.stem).label
   @layout().from_head(node.stem)
-  unfold @is_read(node)
   key_reads_back(@bytes, node.label_at, label, index)
 }
 
@@ -387,10 +325,6 @@ proof fn key_reads_back(bytes: [u8], at: Int, label: [Digit], index: Int) {
   require has_key_pairs(bytes, at, label) and 0 <= index < label.size
   claim bytes.get(at + (index >> 1)) is some(pair)
     and (pair >> ((index & 1) * 4)) & 15 == label[index]
-
-  unfold has_key_pairs(bytes, at, label)
-  prove bytes.get(at + index / 2) == key_pair(label, index / 2)
-  cases index % 2
 }
 
 proof fn Tree.offset_is_there(self, node: Node, key: Digit) {
@@ -429,6 +363,4 @@ proof fn Tree.ids_are_there(self, node: Node) {
   }
 
   @layout().from_head(node.stem)
-  unfold @is_read(node)
-  unfold numbers.has_row(@bytes, node.ids_at, own, @id_width)
 }

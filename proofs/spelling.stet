@@ -88,7 +88,6 @@ proof fn other_bytes_are_copied(keys: [Digit], slots: [u8], shape: [u8], more: [
 
   if more.size > 0 {
     other_bytes_are_copied(keys, slots, shape, more[..more.size - 1])
-    prove (shape + more)[..shape.size + more.size - 1] == shape + more[..more.size - 1]
   }
 }
 

@@ -45,14 +45,9 @@ proof fn Layout.children_are_adjacent(self, stem: [Digit], key: Int, rest: [List
   claim @are_adjacent(all, @child_at(stem, key))
   claim all.size == rest.size + @children(stem, key).from_ends.size
 
-  unfold with_children(@book, stem, key, rest)
-  unfold @children(stem, key)
   if key < 10 {
     @children_are_adjacent(stem, key + 1, rest)
     @to_child(stem, Digit(key))
-    prove if @book.has_match(stem + [Digit(key)], :exact) {
-      all[1..] == with_children(@book, stem, key + 1, rest)
-    }
   }
 }
 
@@ -70,17 +65,7 @@ proof fn children_have_the_rest(book: Book, stem: [Digit], key: Int, rest: [List
         and way.keys[stem.size] >= key
     })
 
-  unfold with_children(book, stem, key, rest)
-  if key < 10 {
-    children_have_the_rest(book, stem, key + 1, rest, id)
-    prove if book.has_match(stem + [Digit(key)], :exact) {
-      all[1..] == with_children(book, stem, key + 1, rest)
-    }
-
-    prove is_in_any(book, all, id)
-      == (book.finds(stem + [Digit(key)], id, :exact)
-        or is_in_any(book, with_children(book, stem, key + 1, rest), id))
-  }
+  if key < 10 { children_have_the_rest(book, stem, key + 1, rest, id) }
 }
 
 // Once a node has been read, its children take its place among the branches that are left.
@@ -131,13 +116,7 @@ proof fn Layout.branches_nest(self, keys: [Digit], longer: [Digit]) {
   if longer.get(keys.size) is some(key) {
     prove @book.has_match(keys + [key], :exact)
     @branches_nest(keys + [key], longer)
-    @after_key(keys, key)
-    if stem_of(@book, keys) == keys {
-      @to_child(keys, key)
-      @later_children(keys, 0, key)
-    }
-  } else {
-    prove keys == longer
+    if stem_of(@book, keys) == keys { @later_children(keys, 0, key) }
   }
 }
 
@@ -159,7 +138,6 @@ proof fn Layout.on_the_way(self, head: [Digit], wanted: [Digit]) {
 
   if wanted.get(stem.size) is some(key) {
     prove is_start(stem, wanted)
-    prove @book.has_match(stem + [key], :exact)
     @to_stem(head)
     @node_then_children(head)
     @branches_nest(stem + [key], wanted)
@@ -178,11 +156,8 @@ proof fn Layout.within_label(self, keys: [Digit], longer: [Digit]) {
   claim @is_same_node(keys, longer)
 
   if longer.get(keys.size) is some(key) {
-    prove @book.has_match(keys + [key], :exact)
     @after_key(keys, key)
     @within_label(keys + [key], longer)
-  } else {
-    prove keys == longer
   }
 }
 
