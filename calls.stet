@@ -26,7 +26,7 @@ pub type Call {
   directory: read Directory,
   menu_size: MenuSize,
   position: Position,
-  dialed: ProofOnly<List<Digit>> = proof_only([]),
+  dialed: ProofOnly<List<Digit>> = proof_only([]),  // Every digit so far, for the claims.
 }
   claim match @position {
     :exact(place) => @directory.tree.has(place) and place.keys == @dialed
@@ -123,6 +123,7 @@ pub fn Call.match_count(self) -> Int {
 
 // Says what to do after the digits so far.
 pub fn Call.answer(self) -> Answer {
+  // Exact matches, or failing those near misses, are offered unless there are too many.
   claim if @is_too_many(@closest_fit()) { result is :listen } else { result == @finish() }
   claim (result is :menu(_)) == @is_menu_due()
 

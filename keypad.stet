@@ -2,6 +2,9 @@
 
 pub module
 
+// A panic would stop the host's phone line, so code that's added later has to rule one out too.
+must only panic explicitly
+
 part calls, promises, proofs/calls
 
 import ./letters
@@ -48,10 +51,18 @@ spec fn Entry.is_spelled_by(self, digits: [Digit], fit: Fit) -> Bool {
 }
 
 pub fn clinic(name: Str, aliases: [Str] = []) -> Entry {
+  claim result.name is :clinic(text) and text == name and result.aliases.size == aliases.size
+  claim every i, alias in aliases {
+    result.aliases.get(i) is some(:clinic(text)) and text == alias
+  }
+
   Entry { name: :clinic(name), aliases: aliases.map(alias => Name.clinic(alias)) }
 }
 
 pub fn person(given: Str, surname: Str, aliases: [Name] = []) -> Entry {
+  claim result.name is :person(first, last) and first == given and last == surname
+  claim result.aliases == aliases
+
   Entry { name: :person(given, surname), aliases }
 }
 

@@ -82,9 +82,8 @@ type Branch { from_end: Int, count: Int, can_separate: Bool }
 // The children of a node that have been written so far, from the highest key down.
 type Children { keys: u16 = 0, from_ends: [Int; 10] = [0; 10] }
 
-// Writes the branch for some routes, which agree on their first `depth` keys.
-// allow(may-not-terminate): Each level uses up a key and divides the routes, so a depth of n takes
-// n names with n * n / 2 letters among them.
+// Writes the branch for some routes, which agree on their first `depth` keys. Each level of the
+// recursion uses up a key and divides the routes, so n levels take n routes with n * n / 2 keys.
 fn Packer.pack_branch(
   edit self,
   edit routes: [Route],
@@ -108,6 +107,7 @@ fn Packer.pack_branch(
     and result.can_separate == @book.can_separate(head, :exact)
   claim layout.has_ends(@ends, old @ends, head)
   claim never panics except ["deep recursion"]
+  claim terminates
 
   fork = @find_fork(routes, depth, head)
   spec stem = stem_of(@book, head)

@@ -27,6 +27,7 @@ const has_own_flag: u16 = 1 << 10
 const can_separate_flag: u16 = 1 << 11
 const offset_width_shift = 12
 
+// `book` has the routes that were packed, and is only there for the claims.
 pub type Tree { bytes: List<u8>, id_width: numbers.Width, pub readonly book: ProofOnly<Book> }
   claim Layout { book: @book, id_width: @id_width }.is_in(@bytes)
 
