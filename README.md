@@ -56,12 +56,24 @@ A name's keys are stored only as its path in the tree, at four bits a key, and t
 That size covers the spellings and the index of both name orders, and is about twice the names' plain text.
 
 ## What's proved
-- Each letter from a to z has its standard key, and that key and its two bits give the letter back.
-- While the tree counts any exact match, a caller is never offered near misses or told that nothing matches, and gets a menu exactly when that count fits in one or the tree says that more digits couldn't separate them. That the tree is right about both is only tested.
-- `finish` never says to keep listening.
+These hold for any entries that are packed, any digits that are dialed and any menu size. The proofs go through the packed bytes, and take none of the tree's counts or flags on trust.
 
-## What's only tested
-- Which entries match, that each counts once, whether digits could separate them, and the near misses. These are compared with a plain model after every press, on many small directories.
-- Every name is recovered exactly as it was written, including in a directory of a million entries.
+- **Matches.** An entry matches just when the digits start its name or an alias, with a person's surname first or last. Whoever spells a name never gets a list without it, and `finish` always offers it.
+- **Each entry counts once.** `match_count` is the number of entries that match. A menu has all of those and no others. No list is empty or has a repeat, and each is in the order given above.
+- **Menus.** `press` and `answer` give a menu exactly when something matches, and the matches either fit in one or couldn't be separated by more digits. `finish` never says to keep listening.
+- **Near misses** are offered only when nothing matches, and are just the entries that would match if one digit were different. They wait for a short list by the rule for menus. A caller gets `:no_match` exactly when there are none of those either, and no later digit changes that.
+- **Spellings.** `entry` and `name` give back every name as it was written.
+- **Refusals.** `pack` fails exactly when a name has a letter with no key, or nothing to dial, and it names the first such entry. `dial` fails exactly when it's given something other than digits.
+- **Keys.** Each letter from a to z, in either case, is on its standard key.
+- **No panics or endless loops.** `start_call`, `dial`, `press`, `answer`, `finish`, `match_count`, `name` and `entry` always end without a panic, so none reads outside the packed bytes. So does `pack`, unless it runs out of stack.
 
-Offsets into the packed bytes are checked at run time, as are the ranges of an id, a digit and a menu size. One that's out of range panics.
+The claims are in keypad.stet and calls.stet, and promises.stet has them again from the caller's side. matching.stet and proofs/ have the terms and lemmas that the proofs use. `stet doc FILE --code` prints a file without its proofs.
+
+## Where the proofs stop
+- **Other characters.** What's dialed for a digit, an accented letter or punctuation, and which letters have no key, comes from Unicode's tables. The proofs take those answers as they come. They're only tested, on all of ASCII, the accented letters of European and Vietnamese names, and a few others.
+- **The reason in a refusal,** and the wording of failures, are only tested.
+- **Your arguments.** The ranges of an id, a digit and a menu size are checked at run time, and one that's out of range panics. An id from an answer is proved to be in range.
+- **Stack and memory.** `pack` recurses once for each fork along a name. That's tested with 5,000 names that each start the next. No proof covers running out of memory.
+- **Size and speed.** The packed size is only tested, and the times are only measured.
+
+The tests also check the claims' own wording, against two references that share no code with the package. tests/rules.tests compares every press with a plain model, on directories of up to 1,000 entries that have accents, punctuation and missing names. test/large.stet compares the answers, counts and lists of some 20,000 calls to a million entries with a sorted phone book, for aliases, both name orders and wrong digits.
