@@ -77,6 +77,9 @@ pub spec fn Book.can_leave_fewer(self, digits: [Digit], count: Int, fit: Fit) ->
   decreases max(longest(@ways) + 1 - digits.size, 0)
 
   if not @has_match(digits, fit) { return false }
+
+  // The recursion ends because nothing matches beyond the longest name.
+  prove digits.size <= longest(@ways)
   @count(digits, fit) < count
     or any key in 0..10 { @can_leave_fewer(digits + [Digit(key)], count, fit) }
 }
