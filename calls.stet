@@ -153,9 +153,6 @@ spec fn Call.is_too_many(self, fit: Fit) -> Bool {
   }
 }
 
-// Unlike a List, this can be of any length.
-spec data Digits { digits: List<Digit> }
-
 spec fn Call.closest_fit(self) -> Fit {
   if @count(:exact) > 0 { :exact } else { :one_wrong }
 }

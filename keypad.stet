@@ -8,7 +8,7 @@ must only panic explicitly
 part calls, promises, proofs/calls
 
 import ./letters
-import ./matching { Book, Fit, Id, fits }
+import ./matching { Digits, Fit, Id, fits }
 import ./names { Names }
 import ./near
 import ./spelling { Spelling, can_be_dialed, keys_of }

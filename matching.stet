@@ -74,15 +74,19 @@ pub spec fn Book.can_separate(self, digits: [Digit], fit: Fit) -> Bool {
 pub spec fn Book.can_leave_fewer(self, digits: [Digit], count: Int, fit: Fit) -> Bool {
   opaque
 
-  decreases max(longest(@ways) + 1 - digits.size, 0)
-
-  if not @has_match(digits, fit) { return false }
-
-  // The recursion ends because nothing matches beyond the longest name.
-  prove digits.size <= longest(@ways)
-  @count(digits, fit) < count
-    or any key in 0..10 { @can_leave_fewer(digits + [Digit(key)], count, fit) }
+  any way in @ways {
+    any end in digits.size..=way.keys.size {
+      @has_fewer(digits + way.keys[digits.size..end], count, fit)
+    }
+  }
 }
+
+pub spec fn Book.has_fewer(self, digits: [Digit], count: Int, fit: Fit) -> Bool {
+  @has_match(digits, fit) and @count(digits, fit) < count
+}
+
+// Unlike a List, this can be of any length.
+pub spec data Digits { digits: List<Digit> }
 
 pub spec fn id_limit(ways: [Way]) -> Int {
   opaque

@@ -57,48 +57,16 @@ proof fn Call.agrees_with_book(self, fit: Fit) {
     and (@count(fit) > 0) == book.has_match(@dialed, fit)
   claim if fit == :exact or not book.has_match(@dialed, :exact) {
     @is_too_many(fit) == (@count(fit) > @menu_size and book.can_separate(@dialed, fit))
+  } by {
+    book.any_digits_would_do(@dialed, @count(fit), fit)
   }
 
   @directory.counts_agree(@dialed, fit)
-  if book.can_separate(@dialed, fit) {
-    more = Digits { digits: digits_to_fewer(book, @dialed, @count(fit), fit) }
+  prove every more: Digits {
+    (0 < @directory.count(@dialed + more.digits, fit) < @count(fit))
+      == book.has_fewer(@dialed + more.digits, @count(fit), fit)
+  } by {
     @directory.counts_agree(@dialed + more.digits, fit)
-  } else if fit == :exact or not book.has_match(@dialed, :exact) {
-    prove every more: Digits {
-      not (0 < @directory.count(@dialed + more.digits, fit) < @count(fit))
-    } by {
-      @directory.counts_agree(@dialed + more.digits, fit)
-      never_fewer(book, @dialed, more.digits, @count(fit), fit)
-    }
-  }
-}
-
-// Some more digits that leave fewer matches than `count`, and not none.
-spec fn digits_to_fewer(book: Book, digits: [Digit], count: Int, fit: Fit) -> [Digit] {
-  opaque
-
-  require book.can_leave_fewer(digits, count, fit)
-  decreases max(matching.longest(book.ways) + 1 - digits.size, 0)
-  claim book.has_match(digits + result, fit) and book.count(digits + result, fit) < count
-
-  unfold book.can_leave_fewer(digits, count, fit)
-  prove every key in 0..10 { range_list(0, 10)[key] == key }
-  next = range_list(0, 10)
-      .find_where(key => 0 <= key < 10 and book.can_leave_fewer(digits + [Digit(key)], count, fit))
-    else return []
-  rest = digits_to_fewer(book, digits + [Digit(next)], count, fit)
-  prove digits + ([Digit(next)] + rest) == digits + [Digit(next)] + rest
-  [Digit(next)] + rest
-}
-
-proof fn never_fewer(book: Book, digits: [Digit], more: [Digit], count: Int, fit: Fit) {
-  require not book.can_leave_fewer(digits, count, fit)
-    and (fit == :exact or not book.has_match(digits, :exact))
-  decreases more.size
-  claim not book.has_match(digits + more, fit) or book.count(digits + more, fit) >= count
-
-  if book.has_match(digits, fit) and more.first() is some(key) {
-    never_fewer(book, digits + [key], more[1..], count, fit)
   }
 }
 

@@ -40,7 +40,10 @@ pub proof fn Book.separated_by_some_key(self, digits: [Digit]) {
       == @is_separated_by(digits, Digit(key))
   } by {
     @more_digits_never_add(digits, digits + [Digit(key)], :exact)
+    @key_by_key(digits + [Digit(key)], @count(digits, :exact), :exact)
   }
+
+  @key_by_key(digits, @count(digits, :exact), :exact)
 }
 
 // There's only one way to list some ids in ascending order.
@@ -99,4 +102,93 @@ pub proof fn Book.finds_by_ways(self, digits: [Digit], id: Int, fit: Fit) {
 pub proof fn Book.no_match_is_final(self, digits: [Digit], more: [Digit], fit: Fit) {
   require not @has_match(digits, :exact) and not @has_match(digits, fit)
   claim not @has_match(digits + more, fit)
+}
+
+// The digits that leave fewer matches can be looked for one key at a time.
+pub proof fn Book.key_by_key(self, digits: [Digit], count: Int, fit: Fit) {
+  require fit == :exact or not @has_match(digits, :exact)
+  claim if @can_leave_fewer(digits, count, fit) { @has_match(digits, fit) }
+  claim @can_leave_fewer(digits, count, fit)
+    == (@has_fewer(digits, count, fit)
+      or any key in 0..10 { @can_leave_fewer(digits + [Digit(key)], count, fit) })
+
+  prove every more: Digits {
+    if @has_fewer(digits + more.digits, count, fit) {
+      @has_match(digits, fit)
+        and if more.digits.first() is some(key) {
+          @can_leave_fewer(digits + [key], count, fit)
+        } else {
+          @has_fewer(digits, count, fit)
+        }
+    }
+  } by {
+    if not @has_match(digits, fit) { @no_match_is_final(digits, more.digits, fit) }
+    if more.digits.first() is some(key) {
+      prove digits + [key] + more.digits[1..] == digits + more.digits
+      @leaves_fewer(digits + [key], Digits { digits: more.digits[1..] }, count, fit)
+    }
+  }
+
+  prove every key in 0..10 {
+    if @can_leave_fewer(digits + [Digit(key)], count, fit) { @can_leave_fewer(digits, count, fit) }
+  } by {
+    @fewer_after_key(digits, Digit(key), count, fit)
+  }
+
+  @leaves_fewer(digits, Digits { digits: [] }, count, fit)
+  @any_digits_would_do(digits, count, fit)
+}
+
+proof fn Book.fewer_after_key(self, digits: [Digit], key: Digit, count: Int, fit: Fit) {
+  require fit == :exact or not @has_match(digits, :exact)
+  claim if @can_leave_fewer(digits + [key], count, fit) { @can_leave_fewer(digits, count, fit) }
+
+  @any_digits_would_do(digits + [key], count, fit)
+  prove every more: Digits {
+    if @has_fewer(digits + [key] + more.digits, count, fit) { @can_leave_fewer(digits, count, fit) }
+  } by {
+    prove digits + [key] + more.digits == digits + ([key] + more.digits)
+    @leaves_fewer(digits, Digits { digits: [key] + more.digits }, count, fit)
+  }
+}
+
+proof fn Book.leaves_fewer(self, digits: [Digit], more: Digits, count: Int, fit: Fit) {
+  spec longer = digits + more.digits
+
+  require fit == :exact or not @has_match(digits, :exact)
+
+  claim if @has_fewer(longer, count, fit) { @can_leave_fewer(digits, count, fit) }
+
+  if @ways.first_where(way => fits(longer, way.keys, fit)) is some(found) {
+    prove found.keys[digits.size..longer.size] == more.digits
+  }
+}
+
+// Trying the rest of each name is as good as trying every string of digits.
+pub proof fn Book.any_digits_would_do(self, digits: [Digit], count: Int, fit: Fit) {
+  require fit == :exact or not @has_match(digits, :exact)
+  claim @can_leave_fewer(digits, count, fit)
+    == any more: Digits { @has_fewer(digits + more.digits, count, fit) }
+
+  prove every more: Digits {
+    if @has_fewer(digits + more.digits, count, fit) { @can_leave_fewer(digits, count, fit) }
+  } by {
+    @leaves_fewer(digits, more, count, fit)
+  }
+
+  prove every way in @ways {
+    every end in digits.size..=way.keys.size {
+      if @has_fewer(digits + way.keys[digits.size..end], count, fit) {
+        any more: Digits { @has_fewer(digits + more.digits, count, fit) }
+      }
+    }
+  } by {
+    @these_digits_do(digits, Digits { digits: way.keys[digits.size..end] }, count, fit)
+  }
+}
+
+proof fn Book.these_digits_do(self, digits: [Digit], these: Digits, count: Int, fit: Fit) {
+  claim if @has_fewer(digits + these.digits, count, fit) {
+    any more: Digits { @has_fewer(digits + more.digits, count, fit) }
+  }
 }

@@ -147,13 +147,19 @@ proof fn narrows_at_an_end(tree: Tree, group: [Place], digits: [Digit], keys: u1
     has_the_near_misses(tree, group, digits)
   }
 
-  unfold book.can_leave_fewer(digits, count, :one_wrong)
   unfold narrows_by(book, digits, keys, count)
+  book.key_by_key(digits, count, :one_wrong)
+  prove every key in 0..10 {
+    if book.can_leave_fewer(digits + [Digit(key)], count, :one_wrong) { has_key(keys, key) }
+  } by {
+    book.key_by_key(digits + [Digit(key)], count, :one_wrong)
+  }
 
   if keys != 0 {
     key = Digit(keys.trailing_zeros())
 
     book.more_digits_never_add(digits, digits + [key], :one_wrong)
+    book.key_by_key(digits + [key], count, :one_wrong)
   }
 }
 
@@ -194,16 +200,7 @@ proof fn lowest_key_first(book: Book, digits: [Digit], keys: u16, count: Int) {
 
 proof fn fewer_than_more(book: Book, digits: [Digit], low: Int, high: Int) {
   require low <= high and book.can_leave_fewer(digits, low, :one_wrong)
-  decreases max(matching.longest(book.ways) + 1 - digits.size, 0)
   claim book.can_leave_fewer(digits, high, :one_wrong)
-
-  prove every key in 0..10 {
-    if book.can_leave_fewer(digits + [Digit(key)], low, :one_wrong) {
-      book.can_leave_fewer(digits + [Digit(key)], high, :one_wrong)
-    }
-  } by {
-    fewer_than_more(book, digits + [Digit(key)], low, high)
-  }
 }
 
 spec fn Fork.is_sound(self, tree: Tree) -> Bool {
