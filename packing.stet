@@ -139,10 +139,7 @@ fn Packer.pack_branch(
     }
 
     spec ends = @ends
-    if starts[key] == starts[key + 1] {
-      proof layout.ends_of_child(old @ends, ends, @ends, stem, Digit(key))
-      continue
-    }
+    if starts[key] == starts[key + 1] { continue }
 
     child = @pack_branch(
       edit routes[starts[key]..starts[key + 1]],
@@ -273,8 +270,6 @@ fn Packer.sort_by_key(edit self, edit routes: [Route], position: Int) -> [Int; 1
     invariant every key in 0..11 {
       starts[key] == with_key(routes[..at], @keys, position, key).size
     }
-
-    invariant every done in routes[..at] { key_at(@keys, done, position) < 11 }
 
     starts[@keys[route.start + position]] += 1
   }

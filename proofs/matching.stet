@@ -86,7 +86,6 @@ pub proof fn Book.offer_has_count(self, ids: [Int], digits: [Digit], fit: Fit) {
     if fits(digits, way.keys, fit) { ids.has(way.entry) }
   }
 
-  prove every id in found { ids.has(id) }
   prove every id in ids { range_list(0, id_limit(@ways)).get(id) == id }
   prove every id in ids { found.has(id) }
   pigeonhole(ids, id => id, found)
@@ -121,35 +120,14 @@ pub proof fn Book.key_by_key(self, digits: [Digit], count: Int, fit: Fit) {
           @has_fewer(digits, count, fit)
         }
     }
-  } by {
-    if not @has_match(digits, fit) { @no_match_is_final(digits, more.digits, fit) }
-    if more.digits.first() is some(key) {
-      prove digits + [key] + more.digits[1..] == digits + more.digits
-      @leaves_fewer(digits + [key], Digits { digits: more.digits[1..] }, count, fit)
-    }
   }
 
   prove every key in 0..10 {
     if @can_leave_fewer(digits + [Digit(key)], count, fit) { @can_leave_fewer(digits, count, fit) }
-  } by {
-    @fewer_after_key(digits, Digit(key), count, fit)
   }
 
   @leaves_fewer(digits, Digits { digits: [] }, count, fit)
   @any_digits_would_do(digits, count, fit)
-}
-
-proof fn Book.fewer_after_key(self, digits: [Digit], key: Digit, count: Int, fit: Fit) {
-  require fit == :exact or not @has_match(digits, :exact)
-  claim if @can_leave_fewer(digits + [key], count, fit) { @can_leave_fewer(digits, count, fit) }
-
-  @any_digits_would_do(digits + [key], count, fit)
-  prove every more: Digits {
-    if @has_fewer(digits + [key] + more.digits, count, fit) { @can_leave_fewer(digits, count, fit) }
-  } by {
-    prove digits + [key] + more.digits == digits + ([key] + more.digits)
-    @leaves_fewer(digits, Digits { digits: [key] + more.digits }, count, fit)
-  }
 }
 
 proof fn Book.leaves_fewer(self, digits: [Digit], more: Digits, count: Int, fit: Fit) {

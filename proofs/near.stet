@@ -147,7 +147,6 @@ proof fn narrows_at_an_end(tree: Tree, group: [Place], digits: [Digit], keys: u1
     has_the_near_misses(tree, group, digits)
   }
 
-  unfold narrows_by(book, digits, keys, count)
   book.key_by_key(digits, count, :one_wrong)
   prove every key in 0..10 {
     if book.can_leave_fewer(digits + [Digit(key)], count, :one_wrong) { has_key(keys, key) }

@@ -130,7 +130,6 @@ proof fn one_is_placed(
 
   sorted_starts_add_up(routes, keys, position)
   unfold is_placed(spare, end, routes, keys, position, moved, at + 1)
-  prove key == moved or end <= start or end > sorted_start(routes, keys, position, key + 1)
 }
 
 // The routes' entries, without any that repeats the one before.

@@ -222,9 +222,6 @@ proof fn Layout.without_children(self, stem: [Digit]) {
   prove every key: Digit { not @book.has_match(stem + [key], :exact) } by { @one_child(stem, key) }
 
   @book.separated_by_some_key(stem)
-  prove every way in @book.ways {
-    if is_start(stem, way.keys) { way.keys.size == stem.size }
-  }
 
   filter_same(
     range_list(0, matching.id_limit(@book.ways)),
