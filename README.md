@@ -77,3 +77,5 @@ The claims are in keypad.stet and calls.stet, and promises.stet has them again f
 - **Size and speed.** The packed size is only tested, and the times are only measured.
 
 The tests also check the claims' own wording, against two references that share no code with the package. tests/rules.tests compares every press with a plain model, on directories of up to 1,000 entries that have accents, punctuation and missing names. test/large.stet compares the answers, counts and lists of some 20,000 calls to a million entries with a sorted phone book, for aliases, both name orders and wrong digits.
+
+test/add.sh and test/readme.sh add the package to a new project with no proofs remembered, and the second runs the example above. slow/prove_deps.sh, which you run by hand, proves every claim in such a project.

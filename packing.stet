@@ -364,6 +364,8 @@ fn Packer.put_fork(
 }
 
 fn is_new_entry(routes: [Route], at: Int) -> Bool {
+  require 0 <= at < routes.size
+
   at == 0 or routes[at].entry != routes[at - 1].entry
 }
 
