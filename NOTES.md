@@ -1,8 +1,7 @@
 # Notes
 
 ## Open questions
-- **How does a caller reach "Lee" when many longer names start with those keys?** More digits could separate the matches, so by the spec the line keeps listening, but this caller has no more to dial. We added `finish`, for the # key or a pause, which offers whatever matches by then.
-- **Should a long list of near misses be read out?** The spec only says when they may be offered. We apply the rule for menus to them too, since otherwise a first press of 1 would offer the whole directory.
+None.
 
 ## What must always hold
 1. If I spell a name correctly, surname first or last, its entry is among my matches, and I can always get it offered.
@@ -10,8 +9,12 @@
 3. I get a menu as soon as my matches fit in one, or more digits couldn't separate them, and no sooner unless I say that I've finished.
 4. I'm offered near misses only when nothing matches what I dialed, and they're all the entries that are one wrong digit away.
 5. A name is read back exactly as it was written.
+6. When I add the package to my project as the README says, that succeeds, and nothing is reported as an error or as not ready, even on a machine that has never proved it.
+7. All that the README calls proved stays proved.
 
 ## Other rules
+- A caller who has no more to dial can finish, and is offered whatever matches by then, even if that's longer than a menu.
+- Near misses wait until they fit in a menu or more digits couldn't separate them, unless the caller finishes.
 - A Latin letter with an accent is dialed as the plain one. ß is "ss", æ is "ae" and þ is "th".
 - A name with a letter that has no key, such as 王, or with nothing to dial, is refused, and then nothing is packed.
 - Digits match the start of a name. A clinic's later words and a person's middle names only start a match if they're given as aliases.

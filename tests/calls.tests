@@ -52,6 +52,12 @@ test "a name that starts longer ones is reached by finishing" {
   expect call.answer() == :listen and call.finish() == :menu([2, 0, 1])
 }
 
+test "finishing offers every match, the name that was spelled and then the rest in order" {
+  directory = keypad.pack([clinic("Eyewear"), clinic("Eye Surgery"), clinic("Eye")])
+  call = directory.dial("393", menu_size: 2)
+  expect call.answer() == :listen and call.finish() == :menu([2, 0, 1])
+}
+
 test "nothing matches in an empty directory, or past the end of a name" {
   expect keypad.pack([]).dial(each("", "2")).answer() == Answer.no_match
   expect keypad.pack([clinic("Eye")]).dial("3937").answer() == Answer.no_match

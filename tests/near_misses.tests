@@ -36,6 +36,14 @@ test "the line listens while there are too many near misses to read out" {
   expect call.press(2) == :near_misses([0])
 }
 
+test "near misses wait until they fit in a menu, unless the caller finishes" {
+  directory = keypad.pack([clinic("Eyewear"), clinic("Eye Surgery"), clinic("Eye")])
+  var call = directory.dial("193", menu_size: 2)
+  expect call.answer() == :listen and call.match_count() == 0
+  expect call.finish() == :near_misses([2, 0, 1])
+  expect call.press(9) == :near_misses([0])
+}
+
 test "near misses that can't be separated are offered, even from different branches" {
   directory = keypad.pack([clinic("Tim"), clinic("Kim"), clinic("Sim")])
   expect directory.dial("1", menu_size: 2).answer() == :near_misses([0, 1, 2])
