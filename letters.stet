@@ -54,9 +54,11 @@ pub fn dialed_as(character: Char) -> Text? {
   claim never panics
   claim terminates
 
+  if unicode.digit_value(character) is some(value) { return "{Char('0' + u8(value))}" }
+
   // Modifier letters, such as the ʻ in Keʻala, look like punctuation to a caller.
   is_letter = unicode.is_letter(character) and unicode.category(character) != :modifier_letter
-  if not is_letter and not unicode.is_digit(character) { return "" }
+  if not is_letter { return "" }
 
   var plain = ""
   for byte in text_search.fold(unicode.nfkd("{character}")).replace("þ", "th").bytes {
