@@ -1,5 +1,5 @@
 // Names with characters beyond ASCII. The proofs don't say which keys those are on.
-import keypad { clinic }
+import keypad { clinic, person }
 import unicode
 
 test "a ward with a Gujarati number is reached by that digit" {
@@ -15,4 +15,16 @@ test "a digit of any script is dialed as itself" {
       expect directory.dial("2{(code - range[0]) % 10}9").answer() == :menu([0])
     }
   }
+}
+
+test "a name with a Roman numeral, or a raised or lowered character, is reached as it reads" {
+  directory = keypad.pack([
+    clinic("Ward Ⅱ East"),
+    clinic("Ward Ⅳ East"),
+    clinic("O₂ Therapy"),
+    person("Ann", "MᶜKay"),
+  ])
+
+  (digits, id) = each(("9273443", 0), ("9273483", 1), ("62843", 2), ("62529", 3))
+  expect directory.dial(digits).finish() == :menu([id])
 }
