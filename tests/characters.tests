@@ -2,6 +2,27 @@
 import keypad { clinic, person }
 import unicode
 
+import ./model { spellings_of }
+
+// Every character in a general category, such as "N" for numbers.
+fn characters_in(category: Str) -> List<Char> {
+  var characters = List<Char>()
+  for range in (unicode.category_ranges(category) else panic("it's a category")).chunks(2) {
+    for code in range[0]..=range[1] {
+      characters.push(Char.of(u32(code)) else panic("it has no surrogates"))
+    }
+  }
+
+  characters
+}
+
+// Whether a caller presses just these digits for the character, in the middle of a name.
+fn is_dialed_as(character: Char, digits: Str) -> Bool {
+  directory = keypad.pack([clinic("A{character}Z")])
+  directory.dial("2{digits}9").answer() == :menu([0])
+    and directory.dial("2{digits}99").answer() is :no_match
+}
+
 test "a ward with a Gujarati number is reached by that digit" {
   directory = keypad.pack([clinic("Ward ૩"), clinic("Ward ૪")])
   expect directory.dial("92734").answer() == :menu([1])
@@ -9,12 +30,7 @@ test "a ward with a Gujarati number is reached by that digit" {
 
 // Unicode keeps each script's digits together, in order from 0 to 9.
 test "a digit of any script is dialed as itself" {
-  for range in (try unicode.category_ranges("Nd")).chunks(2) {
-    for code in range[0]..=range[1] {
-      directory = keypad.pack([clinic("A{try Char.of(u32(code))}Z")])
-      expect directory.dial("2{(code - range[0]) % 10}9").answer() == :menu([0])
-    }
-  }
+  for at, digit in characters_in("Nd") { expect is_dialed_as(digit, "{at % 10}") }
 }
 
 test "a name with a Roman numeral, or a raised or lowered character, is reached as it reads" {
@@ -27,4 +43,22 @@ test "a name with a Roman numeral, or a raised or lowered character, is reached 
 
   (digits, id) = each(("9273443", 0), ("9273483", 1), ("62843", 2), ("62529", 3))
   expect directory.dial(digits).finish() == :menu([id])
+}
+
+// A symbol that has a case, such as Ⓐ, is a letter to a caller.
+test "every letter or number that has a plain form is dialed as that form is" {
+  ringed = characters_in("S").filter(symbol => unicode.is_upper(symbol) or unicode.is_lower(symbol))
+  var wrong = ""
+  for character in characters_in("L") + characters_in("N") + ringed {
+    digits = spellings_of(clinic(unicode.nfkd("{character}")))[0]
+    if not digits.is_empty() and not is_dialed_as(character, digits) { wrong.push_char(character) }
+  }
+
+  expect wrong == ""
+}
+
+test "every space, punctuation mark, separate accent and invisible control is skipped" {
+  for character in characters_in(each("Z", "P", "M", "Cc", "Cf")) {
+    expect is_dialed_as(character, "")
+  }
 }
