@@ -16,6 +16,7 @@ None.
 - A caller who has no more to dial can finish, and is offered whatever matches by then, even if that's longer than a menu.
 - Near misses wait until they fit in a menu or more digits couldn't separate them, unless the caller finishes.
 - A Latin letter with an accent is dialed as the plain one. ß is "ss", æ is "ae" and þ is "th".
+- A letter or number in a special form is dialed as its plain form: Ⅱ is "ii", ₂ and ② are "2", ᶜ and Ⓒ are "c", and ½ is "12".
 - A name with a letter that has no key, such as 王, or with nothing to dial, is refused, and then nothing is packed.
 - Digits match the start of a name. A clinic's later words and a person's middle names only start a match if they're given as aliases.
 - A wrong digit is one key pressed in place of another. A missing, extra or swapped digit isn't forgiven.

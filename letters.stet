@@ -55,17 +55,24 @@ pub fn dialed_as(character: Char) -> Text? {
   claim terminates
 
   if unicode.digit_value(character) is some(value) { return "{Char('0' + u8(value))}" }
-
-  // Modifier letters, such as the ʻ in Keʻala, look like punctuation to a caller.
-  is_letter = unicode.is_letter(character) and unicode.category(character) != :modifier_letter
-  if not is_letter { return "" }
+  if not is_letter_or_number(character) { return "" }
 
   var plain = ""
   for byte in text_search.fold(unicode.nfkd("{character}")).replace("þ", "th").bytes {
     if byte is 'a'..='z' | '0'..='9' { plain.push(byte) }
   }
 
-  if plain.is_empty() { none } else { plain }
+  // A modifier letter with no plain form, such as the ʻ in Keʻala, looks like punctuation.
+  needs_key = unicode.is_letter(character) and unicode.category(character) != :modifier_letter
+  if plain.is_empty() and needs_key { none } else { plain }
+}
+
+// Unicode calls Ⓐ a symbol, like ™, but gives it a case.
+fn is_letter_or_number(character: Char) -> Bool {
+  unicode.is_letter(character)
+    or unicode.is_upper(character)
+    or unicode.is_lower(character)
+    or unicode.category(character) is :decimal_number | :letter_number | :other_number
 }
 
 // The key for a lower-case letter or a digit.
