@@ -62,3 +62,9 @@ test "every space, punctuation mark, separate accent and invisible control is sk
     expect is_dialed_as(character, "")
   }
 }
+
+test "a name with a rarer accent or hook is reached by its plain letters" {
+  directory = keypad.pack([person("Michaɫ", "Nowak"), person("Aⱨmat", "Ⱪadir")])
+  expect directory.dial("6424256").answer() == :menu([0])
+  expect directory.dial("5234724").answer() == :menu([1])
+}
