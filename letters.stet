@@ -58,7 +58,7 @@ pub fn dialed_as(character: Char) -> Text? {
   if not is_letter_or_number(character) { return "" }
 
   var plain = ""
-  for byte in text_search.fold(unicode.nfkd("{character}")).replace("þ", "th").bytes {
+  for byte in without_accents(character).bytes {
     if byte is 'a'..='z' | '0'..='9' { plain.push(byte) }
   }
 
@@ -66,6 +66,23 @@ pub fn dialed_as(character: Char) -> Text? {
   needs_key = unicode.is_letter(character) and unicode.category(character) != :modifier_letter
   if plain.is_empty() and needs_key { none } else { plain }
 }
+
+// Returns a character's plainest form, in lower case.
+fn without_accents(character: Char) -> Text {
+  folded = text_search.fold(unicode.nfkd("{character}")).replace("þ", "th")
+  if folded.is_ascii() { return folded }
+
+  lower = unicode.lower_simple(folded)
+  family = rare_accents.first_where(members => members.contains(lower)) else return folded
+  family.first_bytes(1)
+}
+
+// Each letter, and then its forms with a hook, a stroke or the like that text_search doesn't fold.
+const rare_accents: [Str; 26] = [
+  "aᶏ", "bᵬᶀꞗ", "cɕꞓꞔ𝼝", "dȡᵭᶁᶑꟈ𝼥", "eᶒⱸꬴ", "fᵮᶂꞙ", "gᶃꞡ", "hɦⱨꞕ", "iᶖ𝼚", "jʝ", "kᶄⱪꝁꝃꝅꞣ",
+  "lȴɫɬɭᶅⱡꝉꞎꬷꬸꬹ𝼑𝼓𝼦", "mɱᵯᶆꬺ", "nȵɳᵰᶇꞑꞥꬻ𝼧", "oⱺꝋꝍ𝼛", "pᵱᵽᶈꝑꝓꝕ", "qʠꝗꝙ", "rɼɽɾᵲᵳᶉꞧꭉ𝼖𝼨", "sȿʂᵴᶊꞩꟊ𝼞ꟍ𝼩",
+  "tƫȶᵵ𝼉𝼪", "uᶙꞹꭎꭒ", "vᶌⱱⱴꝟ", "wⱳ", "xᶍꭖꭗꭘꭙ", "yỿꭚ", "zɀʐʑᵶᶎⱬ",
+]
 
 // Unicode calls Ⓐ a symbol, like ™, but gives it a case.
 fn is_letter_or_number(character: Char) -> Bool {
