@@ -29,6 +29,10 @@ spec fn Entry.can_be_dialed(self) -> Bool {
   every name in @names() { can_be_dialed(name) }
 }
 
+spec fn Entry.has_flaw(self, flaw: Flaw) -> Bool {
+  any name in @names() { spelling.has_flaw(name, flaw) }
+}
+
 // A person is dialed in either order, and the two are the same if the given name has no keys.
 spec fn ways_to_dial(names: [Name]) -> [List<Digit>] {
   names.flat_map(name => match name {
@@ -92,6 +96,7 @@ pub fn pack(entries: [Entry]) -> Directory fails BadName {
   claim succeeds == every entry in entries { entry.can_be_dialed() }
   claim if fails bad {
     entries.find_where(entry => not entry.can_be_dialed()) == bad.entry
+      and entries[bad.entry].has_flaw(bad.flaw)
   }
 
   claim if succeeds { result.entries == entries }
@@ -147,7 +152,7 @@ fn Builder.add_entry(edit self, id: Id, entry: Entry, earlier: ProofOnly<List<En
     fails BadName {
   proved require @has(earlier) and id == earlier.size
   claim succeeds == entry.can_be_dialed()
-  claim if fails bad { bad.entry == id }
+  claim if fails bad { bad.entry == id and entry.has_flaw(bad.flaw) }
   claim if succeeds { @has(earlier + [entry]) }
 
   @add(id, entry.name)
@@ -163,7 +168,7 @@ fn Builder.add_entry(edit self, id: Id, entry: Entry, earlier: ProofOnly<List<En
 fn Builder.add(edit self, entry: Id, name: Name) fails BadName {
   proved require @has_reached(entry) or @has_reached(entry + 1)
   claim succeeds == can_be_dialed(name)
-  claim if fails bad { bad.entry == entry }
+  claim if fails bad { bad.entry == entry and spelling.has_flaw(name, bad.flaw) }
   claim if succeeds {
     every id: Int {
       added: List<Name> = if id == entry { [name] } else { [] }

@@ -33,6 +33,23 @@ spec fn has_keys(text: Str) -> Bool {
   every character in text.char_list() { letters.keys_for(character) is not none }
 }
 
+// Whether that's a true reason to refuse the name.
+pub spec fn has_flaw(name: Name, flaw: Flaw) -> Bool {
+  texts: List<Text> = match name {
+    :clinic(text) => [text]
+    :person(given, surname) => [given, surname]
+  }
+
+  match flaw {
+    :no_key_for(letter) => any text in texts { lacks_key_for(text, letter) }
+    :nothing_to_dial => every text in texts { has_keys(text) and keys_of(text).is_empty() }
+  }
+}
+
+spec fn lacks_key_for(text: Str, letter: Char) -> Bool {
+  text.char_list().has(letter) and letters.keys_for(letter) is none
+}
+
 // Whether these are the parts of that name.
 pub spec fn spells(keys: [Digit], slots: [u8], shape: [u8], name: Name) -> Bool {
   opaque
@@ -61,6 +78,7 @@ pub fn Spelling.new() -> Spelling { Spelling {} }
 // Replaces the parts with those of another name, and reuses their memory.
 pub fn Spelling.split(edit self, name: Name) fails Flaw {
   claim succeeds == can_be_dialed(name)
+  claim if fails flaw { has_flaw(name, flaw) }
   claim if succeeds { spells(@keys, @slots, @shape, name) }
   claim if succeeds { join(@keys, @slots, @shape) == name }
   claim if succeeds {
@@ -91,6 +109,7 @@ pub fn Spelling.split(edit self, name: Name) fails Flaw {
 fn Spelling.add_text(edit self, text: Str) fails Flaw {
   proved require @is_in_step()
   claim succeeds == has_keys(text)
+  claim if fails flaw { flaw is :no_key_for(letter) and lacks_key_for(text, letter) }
   claim if succeeds { @extends(old self, text) }
   claim if succeeds { @keys == old @keys + keys_of(text) }
 
@@ -114,6 +133,7 @@ fn Spelling.add_text(edit self, text: Str) fails Flaw {
 fn Spelling.add_unusual(edit self, character: Char) fails Flaw {
   proved require @is_in_step() and character is not 'a'..='z' | 'A'..='Z' | ' '
   claim fails == (letters.keys_for(character) is none)
+  claim if fails flaw { flaw == :no_key_for(character) }
   claim if succeeds { @extends(old self, "{character}") }
   claim if succeeds { @keys == old @keys + (letters.keys_for(character) else []) }
 
