@@ -1,4 +1,5 @@
 import keypad { Answer, NotADigit, clinic, person }
+import tasks
 
 test "a person is found with the surname first or last" {
   directory = keypad.pack([clinic("Eyes"), person("Ann", "O'Neil")])
@@ -65,6 +66,7 @@ test "nothing matches in an empty directory, or past the end of a name" {
 
 test "only digits can be dialed" {
   expect keypad.pack([clinic("Eye")]).dial(each("39#", "39e", "39 3")) fails NotADigit { at: 2 }
+  expect "{NotADigit { at: 2 }}" == "byte 2 of what was dialed isn't a digit"
 }
 
 test "calls that take turns don't disturb each other" {
@@ -72,4 +74,19 @@ test "calls that take turns don't disturb each other" {
   var first = directory.start_call(1), second = directory.start_call(1)
   expect first.press(3) == :listen and second.press(3) == :listen
   expect first.press(9) == :menu([0]) and second.press(2) == :menu([1])
+}
+
+test "tasks can share a directory" {
+  directory = keypad.pack([clinic("Eye"), clinic("Ear"), clinic("Feet")])
+  answers = tasks.map(["393", "327", "3318", "111"], digits => {
+    var call = directory.start_call(1)
+    for byte in digits.bytes {
+      _ = tasks.sleep(1s)
+      _ = call.press(keypad.Digit(byte - '0'))
+    }
+
+    call.answer()
+  })
+
+  expect answers == [:menu([0]), :menu([1]), :near_misses([2]), :no_match]
 }

@@ -1,5 +1,5 @@
 // Names with characters beyond ASCII. The proofs don't say which keys those are on.
-import keypad { clinic, person }
+import keypad { BadName, clinic, person }
 import unicode
 
 import ./model { spellings_of }
@@ -67,4 +67,18 @@ test "a name with a rarer accent or hook is reached by its plain letters" {
   directory = keypad.pack([person("Michaɫ", "Nowak"), person("Aⱨmat", "Ⱪadir")])
   expect directory.dial("6424256").answer() == :menu([0])
   expect directory.dial("5234724").answer() == :menu([1])
+}
+
+test "every letter of another script is refused, and none is dropped" {
+  set_time_limit(120s)
+  for letter in characters_in(each("LC", "Lo")) {
+    if unicode.script(letter) is :latin | :common { continue }
+    refusal = BadName { entry: 0, flaw: :no_key_for(letter) }
+    expect refusal_of("A{letter}Z") == refusal
+  }
+}
+
+fn refusal_of(name: Str) -> BadName? {
+  _ = keypad.pack([clinic(name)]) catch refusal { return refusal }
+  none
 }
