@@ -41,7 +41,7 @@ Did you mean Cardiology or Ann Carr?
 | `call.match_count()` | Says how many entries match exactly. |
 | `directory.name(id)`, `directory.entry(id)` | Recover the name to read out, or the whole entry. |
 
-Callers skip spaces and punctuation, and dial a digit in a name as itself. A list starts with the names that were dialed in full, and is otherwise in the directory's order. It's longer than a menu if no digit could separate its entries, or if it comes from `finish`, so be ready to read it in pages. Near misses wait for a short list just as exact matches do.
+Callers skip spaces, punctuation and symbols, and dial a digit in a name as itself. A list starts with the names that were dialed in full, and is otherwise in the directory's order. It's longer than a menu if no digit could separate its entries, or if it comes from `finish`, so be ready to read it in pages. Near misses wait for a short list just as exact matches do.
 
 demo/main.stet is an appointment line for an invented health system. Build it with `stet build demo/main.stet -o tmp/demo`, and run `tmp/demo` for some sample calls, or `tmp/demo 9526 '393#'` for your own.
 
@@ -63,15 +63,15 @@ These hold for any entries that are packed, any digits that are dialed and any m
 - **Menus.** `press` and `answer` give a menu exactly when something matches, and the matches either fit in one or couldn't be separated by more digits. `finish` never says to keep listening.
 - **Near misses** are offered only when nothing matches, and are just the entries that would match if one digit were different. They wait for a short list by the rule for menus. A caller gets `:no_match` exactly when there are none of those either, and no later digit changes that.
 - **Spellings.** `entry` and `name` give back every name as it was written.
-- **Refusals.** `pack` fails exactly when a name has a letter with no key, or nothing to dial, and it names the first such entry. `dial` fails exactly when it's given something other than digits.
+- **Refusals.** `pack` fails exactly when a name has a letter with no key, or nothing to dial, and it names the first such entry, with a reason that's true of it. `dial` fails exactly when it's given something other than digits.
 - **Keys.** Each letter from a to z, in either case, is on its standard key.
 - **No panics or endless loops.** `start_call`, `dial`, `press`, `answer`, `finish`, `match_count`, `name` and `entry` always end without a panic, so none reads outside the packed bytes. So does `pack`, unless it runs out of stack.
 
 The claims are in keypad.stet and calls.stet, and promises.stet has them again from the caller's side. matching.stet and proofs/ have the terms and lemmas that the proofs use. `stet doc FILE --code` prints a file without its proofs.
 
 ## Where the proofs stop
-- **Other characters.** What's dialed for a digit, an accented letter or punctuation, and which letters have no key, comes from Unicode's tables. The proofs take those answers as they come. They're only tested, on all of ASCII, the accented letters of European and Vietnamese names, and a few others.
-- **The reason in a refusal,** and the wording of failures, are only tested.
+- **Other characters.** What's dialed for a digit, an accented letter or punctuation, and which letters have no key, comes from Unicode's tables and a short one in letters.stet. The proofs take those answers as they come, so a name's digits above mean the ones that those tables give. They're only tested: on all of ASCII, and on every digit, accented Latin letter, special form such as Ⅱ or ₂, space, punctuation mark and ordinary letter of another script. One of those tests, test/accents.py, needs Python.
+- **The wording of failures** is only tested.
 - **Your arguments.** The ranges of an id, a digit and a menu size are checked at run time, and one that's out of range panics. An id from an answer is proved to be in range.
 - **Stack and memory.** `pack` recurses once for each fork along a name. That's tested with 5,000 names that each start the next. No proof covers running out of memory.
 - **Size and speed.** The packed size is only tested, and the times are only measured.
