@@ -33,6 +33,17 @@ spec fn Entry.has_flaw(self, flaw: Flaw) -> Bool {
   any name in @names() { spelling.has_flaw(name, flaw) }
 }
 
+// Whether one of its names has the � that a wrong encoding leaves in place of a letter. This goes
+// by the text alone, so it can't share a mistake about which characters have keys.
+spec fn Entry.is_damaged(self) -> Bool {
+  any name in @names() {
+    match name {
+      :clinic(text) => text.char_list().has('�')
+      :person(given, surname) => given.char_list().has('�') or surname.char_list().has('�')
+    }
+  }
+}
+
 // A person is dialed in either order, and the two are the same if the given name has no keys.
 spec fn ways_to_dial(names: [Name]) -> [List<Digit>] {
   names.flat_map(name => match name {
@@ -98,6 +109,9 @@ pub fn pack(entries: [Entry]) -> Directory fails BadName {
     entries.find_where(entry => not entry.can_be_dialed()) == bad.entry
       and entries[bad.entry].has_flaw(bad.flaw)
   }
+
+  // Nobody is packed under a name that has lost a letter, since callers couldn't spell it.
+  claim if entries.any(entry => entry.is_damaged()) { fails }
 
   claim if succeeds { result.entries == entries }
   claim if succeeds { result.size() == entries.size }
