@@ -41,6 +41,8 @@ Did you mean Cardiology or Ann Carr?
 | `call.match_count()` | Says how many entries match exactly. |
 | `directory.name(id)`, `directory.entry(id)` | Recover the name to read out, or the whole entry. |
 
+`pack` refuses a name with � (U+FFFD), which a wrong encoding leaves in place of a letter, just as it does one with a letter that has no key, such as 王. Both fail with `:no_key_for` and that character. **Other damage isn't noticed:** "Pe?a" and "PeÃ±a" can't be told from names that are meant, so they're packed as they're written.
+
 Callers skip spaces, punctuation and symbols, and dial a digit in a name as itself. A list starts with the names that were dialed in full, and is otherwise in the directory's order. It's longer than a menu if no digit could separate its entries, or if it comes from `finish`, so be ready to read it in pages. Near misses wait for a short list just as exact matches do.
 
 demo/main.stet is an appointment line for an invented health system. Build it with `stet build demo/main.stet -o tmp/demo`, and run `tmp/demo` for some sample calls, or `tmp/demo 9526 '393#'` for your own.
@@ -63,7 +65,7 @@ These hold for any entries that are packed, any digits that are dialed and any m
 - **Menus.** `press` and `answer` give a menu exactly when something matches, and the matches either fit in one or couldn't be separated by more digits. `finish` never says to keep listening.
 - **Near misses** are offered only when nothing matches, and are just the entries that would match if one digit were different. They wait for a short list by the rule for menus. A caller gets `:no_match` exactly when there are none of those either, and no later digit changes that.
 - **Spellings.** `entry` and `name` give back every name as it was written.
-- **Refusals.** `pack` fails exactly when a name has a letter with no key, or nothing to dial, and it names the first such entry, with a reason that's true of it. `dial` fails exactly when it's given something other than digits.
+- **Refusals.** `pack` fails exactly when a name has �, a letter with no key, or nothing to dial, and it names the first such entry, with a reason that's true of it. No directory is packed with � in any name or alias. `dial` fails exactly when it's given something other than digits.
 - **Keys.** Each letter from a to z, in either case, is on its standard key.
 - **No panics or endless loops.** `start_call`, `dial`, `press`, `answer`, `finish`, `match_count`, `name` and `entry` always end without a panic, so none reads outside the packed bytes. So does `pack`, unless it runs out of stack.
 

@@ -17,7 +17,7 @@ import ./tree { Place, Tree }
 // Either :clinic(name) or :person(given name, surname). A person can be dialed in either order.
 pub type Name = spelling.Name
 
-// Either :no_key_for(letter) or :nothing_to_dial.
+// Either :no_key_for(letter) or :nothing_to_dial. The letter is � if a wrong encoding lost it.
 pub type Flaw = spelling.Flaw
 
 // Something that a caller can ask for. `name` is the one to read out, and aliases find it too.

@@ -45,15 +45,18 @@ spec fn is_printed_on(letter: u8, key: u8) -> Bool {
 }
 
 // Returns the lower-case letters and digits that a caller dials for a character, such as "e" for É,
-// "ss" for ß and nothing for punctuation. Returns none for a letter that no key stands for.
+// "ss" for ß and nothing for punctuation. Returns none for � or a letter with no key.
 pub fn dialed_as(character: Char) -> Text? {
   claim if result is some(dialed) {
     every byte in dialed.bytes { byte is 'a'..='z' | '0'..='9' }
   }
 
+  claim if character == '�' { result is none }
   claim never panics
   claim terminates
 
+  // Unicode calls this a symbol, but a wrong encoding leaves it in place of an unknown letter.
+  if character == '�' { return none }
   if unicode.digit_value(character) is some(value) { return "{Char('0' + u8(value))}" }
   if not is_letter_or_number(character) { return "" }
 
@@ -97,7 +100,7 @@ pub spec fn key_for(byte: u8) -> Digit {
   if byte is 'a'..='z' { key_of(byte) } else if byte is '0'..='9' { byte - '0' } else { 0 }
 }
 
-// The keys that a caller presses for a character, or none if it's a letter that has no key.
+// The keys that a caller presses for a character, or none if it's � or a letter with no key.
 pub spec fn keys_for(character: Char) -> List<Digit>? {
   match character {
     'a'..='z' | 'A'..='Z' => [key_for(u8(Int(character)).lower_ascii())]

@@ -43,6 +43,17 @@ test "the first entry at fault is named, whether it's damaged or has a letter wi
   expect keypad.pack([clinic("Cardiology"), ana, beta]) fails damage_in(1)
 }
 
+test "an entry with several faults is refused for the first" {
+  (entry, letter) = each(
+    (clinic("β-Cl�nica"), 'β'),
+    (clinic("Cl�nica β"), '�'),
+    (person("Jos�", "王"), '�'),
+    (clinic("β-Cell", ["Cl�nica"]), 'β'),
+  )
+
+  expect keypad.pack([entry]) fails BadName { entry: 0, flaw: :no_key_for(letter) }
+}
+
 test "the same staff are found when their names are whole" {
   directory = keypad.pack([clinic("Cardiology"), person("Ana", "Peña"), person("José", "Muñoz")])
   expect directory.dial("7362262").answer() == :menu([1]) and directory.name(1) == "Ana Peña"
