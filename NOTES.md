@@ -1,9 +1,5 @@
 # Notes
 
-## Open questions
-- Should a name be refused if it has a character that a caller might try to dial, but that has no keys? Today `pack` silently skips symbols such as & and №, numbers with no plain form such as ❶ and 〇, and the � that a wrong encoding leaves. So "Pe�a" is dialed as PEA, and PENA doesn't find it. Refusing them would catch such data, but would stop some directories that pack today.
-- Should one letter with no key stop the whole directory? Today it does, even if the entry has an alias that can be dialed. Besides 王, that goes for the β of "β-Cell Clinic", and for Latin letters such as ʔ, ǃ and ꞌ, which looks like an apostrophe. The alternatives are to skip those that look like punctuation, or to accept an entry if any of its names can be dialed.
-
 ## What must always hold
 1. If I spell a name correctly, surname first or last, its entry is among my matches, and I can always get it offered.
 2. I never hear an entry twice, and it's counted once, however many of its names match.
@@ -19,8 +15,9 @@
 - Near misses wait until they fit in a menu or more digits couldn't separate them, unless the caller finishes.
 - A Latin letter with an accent, a stroke or a hook is dialed as the plain one. ß is "ss", æ is "ae" and þ is "th".
 - A letter or number in a special form is dialed as its plain form: Ⅱ is "ii", ₂ and ② are "2", ᶜ and Ⓒ are "c", and ½ is "12".
-- Symbols such as & and ™ are skipped, like punctuation. So are numbers and modifier letters that have no plain form, such as ❶ and ʻ.
+- Symbols such as &, № and ™ are skipped, like punctuation. So are numbers and modifier letters that have no plain form, such as ❶, 〇 and ʻ. A directory that wants "and" dialed gives an alias.
 - A name with �, with a letter that has no key, such as 王, or with nothing to dial, is refused, and then nothing is packed.
+- One letter with no key, such as β, ʔ or ꞌ, stops the whole directory, even if another of the entry's names can be dialed. That refusal says what to correct, and a skipped name would go unnoticed.
 - A name that's made only of � is refused for the �, and not for having nothing to dial.
 - If an entry has several faults, the refusal gives the first as it's written: the name before its aliases, and a given name before a surname. So "β-Cl�nica" is refused for the β.
 - Digits match the start of a name. A clinic's later words and a person's middle names only start a match if they're given as aliases.

@@ -72,7 +72,7 @@ These hold for any entries that are packed, any digits that are dialed and any m
 The claims are in keypad.stet and calls.stet, and promises.stet has them again from the caller's side. matching.stet and proofs/ have the terms and lemmas that the proofs use. `stet doc FILE --code` prints a file without its proofs.
 
 ## Where the proofs stop
-- **Other characters.** What's dialed for a digit, an accented letter or punctuation, and which letters have no key, comes from Unicode's tables and a short one in letters.stet. The proofs take those answers as they come, so a name's digits above mean the ones that those tables give. They're only tested: on all of ASCII, and on every digit, accented Latin letter, special form such as Ⅱ or ₂, space, punctuation mark and ordinary letter of another script. One of those tests, test/accents.py, needs Python.
+- **Other characters.** What's dialed for a digit, an accented letter or punctuation, and which letters have no key, comes from Unicode's tables and a short one in letters.stet. Apart from refusing �, the proofs take those answers as they come, so a name's digits above mean the ones that those tables give. They're only tested: on all of ASCII, and on every digit, accented Latin letter, special form such as Ⅱ or ₂, space, punctuation mark, symbol and ordinary letter of another script. One of those tests, test/accents.py, needs Python.
 - **The wording of failures** is only tested.
 - **Your arguments.** The ranges of an id, a digit and a menu size are checked at run time, and one that's out of range panics. An id from an answer is proved to be in range.
 - **Stack and memory.** `pack` recurses once for each fork along a name. That's tested with 5,000 names that each start the next. No proof covers running out of memory.

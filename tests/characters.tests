@@ -63,6 +63,28 @@ test "every space, punctuation mark, separate accent and invisible control is sk
   }
 }
 
+// Symbols that have a case are dialed as letters, and are tested above.
+test "every other symbol is skipped, apart from �" {
+  for symbol in characters_in("S") {
+    if symbol == '�' or unicode.is_upper(symbol) or unicode.is_lower(symbol) { continue }
+    expect is_dialed_as(symbol, "")
+  }
+}
+
+test "a number with no plain form is skipped" { expect is_dialed_as(each('❶', '〇'), "") }
+
+test "a name with a symbol is reached by its other characters" {
+  directory = keypad.pack([
+    clinic("Labor & Delivery"),
+    clinic("Clinic № 3"),
+    clinic("Ward ❶"),
+    person("Ana", "Pe?a"),
+  ])
+
+  (digits, id) = each(("522673", 0), ("2546423", 1), ("9273", 2), ("732262", 3))
+  expect directory.dial(digits).answer() == :menu([id])
+}
+
 test "a name with a rarer accent or hook is reached by its plain letters" {
   directory = keypad.pack([person("Michaɫ", "Nowak"), person("Aⱨmat", "Ⱪadir")])
   expect directory.dial("6424256").answer() == :menu([0])
@@ -76,6 +98,12 @@ test "every letter of another script is refused, and none is dropped" {
     refusal = BadName { entry: 0, flaw: :no_key_for(letter) }
     expect refusal_of("A{letter}Z") == refusal
   }
+}
+
+test "one letter with no key stops the directory, though the entry has a name that can be dialed" {
+  letter = each('β', 'ʔ', 'ꞌ')
+  entry = each(clinic("A{letter}Z", ["AZ"]), clinic("AZ", ["A{letter}Z"]))
+  expect keypad.pack([clinic("Eyes"), entry]) fails BadName { entry: 1, flaw: :no_key_for(letter) }
 }
 
 fn refusal_of(name: Str) -> BadName? {

@@ -59,3 +59,8 @@ test "the same staff are found when their names are whole" {
   expect directory.dial("7362262").answer() == :menu([1]) and directory.name(1) == "Ana Peña"
   expect directory.dial("68669").answer() == :menu([2])
 }
+
+test "other damage is packed as it's written" {
+  entry = person("Ana", each("Pe?a", "PeÃ±a"))
+  expect keypad.pack([entry]).entry(0) == entry
+}
