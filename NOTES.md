@@ -2,13 +2,15 @@
 
 ## What must always hold
 1. If I spell a name correctly, surname first or last, its entry is among my matches, and I can always get it offered.
-2. I never hear an entry twice, and it's counted once, however many of its names match.
+2. I never hear an entry twice, and it's counted once, however many of its names or words match.
 3. I get a menu as soon as my matches fit in one, or more digits couldn't separate them, and no sooner unless I say that I've finished.
 4. I'm offered near misses only when nothing matches what I dialed, and they're all the entries that are one wrong digit away.
 5. A name is read back exactly as it was written.
 6. When I add the package to my project as the README says, that succeeds, and nothing is reported as an error or as not ready, even on a machine that has never proved it.
 7. All that the README calls proved stays proved.
 8. No directory is packed with � in any of its names.
+9. Word search never loses an exact match or moves it down. If finishing gives me a menu without it, then with it the same digits give a menu that starts with that very list.
+10. With word search off, which it is unless the host asks for it, only whole names and aliases match. Turning it on changes no refusal.
 
 ## Other rules
 - A caller who has no more to dial can finish, and is offered whatever matches by then, even if that's longer than a menu.
@@ -20,6 +22,18 @@
 - One letter with no key, such as β, ʔ or ꞌ, stops the whole directory, even if another of the entry's names can be dialed. That refusal says what to correct, and a skipped name would go unnoticed.
 - A name that's made only of � is refused for the �, and not for having nothing to dial.
 - If an entry has several faults, the refusal gives the first as it's written: the name before its aliases, and a given name before a surname. So "β-Cl�nica" is refused for the β.
-- Digits match the start of a name. A clinic's later words and a person's middle names only start a match if they're given as aliases.
+- Digits match the start of a name. Without word search, a clinic's later words and a person's middle names only start a match if they're given as aliases.
 - A wrong digit is one key pressed in place of another. A missing, extra or swapped digit isn't forgiven.
 - A wrong digit that happens to spell the start of another name gets that name's menu. Near misses follow only once further digits match nothing.
+
+## Other rules of word search
+- Words are divided by Unicode's white space and dash punctuation, and by / & + , ( ). A piece with nothing to dial isn't a word.
+- Only those very characters divide words. A minus sign, a soft hyphen, a zero-width space, a full-width comma and the brackets of ⑴ don't.
+- A clinic can be dialed from any word to its end, and then on through the words before that one.
+- A person can be dialed by the whole given name or one of its words, with the whole surname or one of its words, in either order. An entry's name and its aliases aren't mixed.
+- If a person has no given name or no surname, one word of the other is a whole way to dial them.
+- A minor word can't start a clinic unless it's the first word, or stand in for a longer given name or surname. It's dialed wherever else it falls.
+- Words are compared with minor words by the plain letters and digits that are dialed for them, and not by their keys.
+- An item on the list of minor words is divided as a name is. If it would be refused as a name, none of it counts, so "of 王" doesn't make "of" minor.
+- A list first has the entries that match without word search, in the same order as then. Next come those with a new way dialed to its end, and then the rest, each in the directory's order. Near misses are ordered alike.
+- A new way counts like any other for matches, menus and near misses. So an exact match by a word replaces the near misses that those digits would get without word search.
