@@ -5,7 +5,8 @@ import ./letters
 import ./spelling { Spelling, can_be_dialed }
 
 // The lower-case letters and digits that are dialed for a word, such as "oneill" for O'Neill.
-pub type Word = List<u8>
+pub type Word = List<PlainByte>
+pub type PlainByte = u8 where it is 'a'..='z' | '0'..='9'
 
 pub spec fn words_of(text: Str) -> [Word] {
   text.char_list()
@@ -22,11 +23,11 @@ spec fn is_divider(character: Char) -> Bool {
       or character is '/' | '&' | '+' | ',' | '(' | ')')
 }
 
-spec fn plain_form(character: Char) -> [u8] {
+spec fn plain_form(character: Char) -> Word {
   match character {
     'a'..='z' | 'A'..='Z' => [u8(Int(character)).lower_ascii()]
     ' ' => []
-    else => (letters.dialed_as(character) else "").bytes
+    else => (letters.dialed_as(character) else "").bytes.map(byte => PlainByte(byte))
   }
 }
 
@@ -39,7 +40,7 @@ pub fn split(text: Str) -> List<Word> {
     if character is 'a'..='z' | 'A'..='Z' {
       word.push(u8(Int(character)).lower_ascii())
     } else if character != ' ' and letters.dialed_as(character) is some(dialed) and dialed != "" {
-      word.extend(dialed)
+      for byte in dialed.bytes { word.push(byte) }
     } else if ends_word(character) and not word.is_empty() {
       words.push(word.take())
     }
@@ -56,7 +57,7 @@ fn ends_word(character: Char) -> Bool {
 }
 
 // Whether the word is in an item on the host's list that wouldn't be refused as a name.
-pub spec fn is_minor(word: [u8], listed: [Text]) -> Bool {
+pub spec fn is_minor(word: Word, listed: [Text]) -> Bool {
   any item in listed { can_be_dialed(:clinic(item)) and words_of(item).has(word) }
 }
 

@@ -1,4 +1,6 @@
-fn divided(text: Str) -> Text { split(text).map(word => word.utf8_lossy()).join(" ") }
+fn text_of(word: Word) -> Text { word.map(byte => "{Char(byte)}").join("") }
+
+fn divided(text: Str) -> Text { split(text).map(word => text_of(word)).join(" ") }
 
 test "a word is its plain letters and digits" {
   expect divided("María Elena García-López") == "maria elena garcia lopez"
@@ -28,7 +30,7 @@ test "white space, dashes and six other characters divide words, and nothing els
 
 fn minor_ones(text: Str, listed: [Text]) -> Text {
   minor = MinorWords(listed)
-  split(text).filter(word => minor.has(word)).map(word => word.utf8_lossy()).join(" ")
+  split(text).filter(word => minor.has(word)).map(word => text_of(word)).join(" ")
 }
 
 test "minor words are compared by their plain letters, and not by their keys" {

@@ -1,0 +1,109 @@
+// The ways to dial a name that word search adds.
+import ./letters { Digit }
+import ./spelling { Name, keys_of }
+import ./words { MinorWords, Word, is_minor, words_of }
+
+// `minor` is the host's list of minor words.
+pub spec fn ways_by_word(name: Name, minor: [Text]) -> [List<Digit>] {
+  match name {
+    :clinic(text) => later_starts(words_of(text), minor)
+    :person(given, surname) => pairs([keys_of(given)], short_forms(words_of(surname), minor))
+      + pairs(
+        short_forms(words_of(given), minor),
+        [keys_of(surname)] + short_forms(words_of(surname), minor),
+      )
+  }
+}
+
+// The keys from each later word that isn't minor, to the end and then on from the first word.
+spec fn later_starts(all: [Word], minor: [Text]) -> [List<Digit>] {
+  range_list(1, all.size).flat_map(at => {
+    if all.get(at) is some(word) and not is_minor(word, minor) {
+      [keys_of_words(all[at..]) + keys_of_words(all[..at])]
+    } else {
+      []
+    }
+  })
+}
+
+// The keys of each word that may be dialed in place of a longer given name or surname.
+spec fn short_forms(all: [Word], minor: [Text]) -> [List<Digit>] {
+  if all.size <= 1 { return [] }
+  all.filter(word => not is_minor(word, minor)).map(word => keys_of_word(word))
+}
+
+// Each of the one with each of the other, in both orders.
+spec fn pairs(givens: [List<Digit>], surnames: [List<Digit>]) -> [List<Digit>] {
+  givens.flat_map(given => surnames.flat_map(surname => [given + surname, surname + given]))
+}
+
+spec fn keys_of_word(word: Word) -> [Digit] { word.map(byte => letters.key_for(byte)) }
+
+spec fn keys_of_words(all: [Word]) -> [Digit] { all.flat_map(word => keys_of_word(word)) }
+
+// Returns the keys of each way that's added. The whole name is dialed without word search, so it
+// isn't one of them, though two ways may happen to have the same keys.
+pub fn of(name: Name, minor: MinorWords) -> List<List<Digit>> {
+  claim result == ways_by_word(name, minor.listed)
+
+  match name {
+    :clinic(text) => of_clinic(words.split(text), minor)
+    :person(given, surname) => {
+      (given_words, surname_words) = (words.split(given), words.split(surname))
+      if given_words.size <= 1 and surname_words.size <= 1 { return [] }
+
+      short_surnames = stand_ins(surname_words, minor)
+      in_both_orders([dial(given_words)], short_surnames)
+        + in_both_orders(stand_ins(given_words, minor), [dial(surname_words)] + short_surnames)
+    }
+  }
+}
+
+fn of_clinic(all: [Word], minor: MinorWords) -> List<List<Digit>> {
+  claim result == later_starts(all, minor.listed)
+
+  var ways = List<List<Digit>>()
+  for at in 1..all.size {
+    if not minor.has(all[at]) { ways.push(dial(all[at..]) + dial(all[..at])) }
+  }
+
+  ways
+}
+
+fn stand_ins(all: [Word], minor: MinorWords) -> List<List<Digit>> {
+  claim result == short_forms(all, minor.listed)
+
+  var forms = List<List<Digit>>()
+  for at, word in all {
+    if all.size > 1 and not minor.has(word) { forms.push(dial(all[at..=at])) }
+  }
+
+  forms
+}
+
+fn in_both_orders(givens: [List<Digit>], surnames: [List<Digit>]) -> List<List<Digit>> {
+  claim result == pairs(givens, surnames)
+
+  var ways = List<List<Digit>>()
+  for given in givens {
+    for surname in surnames {
+      ways.push(given + surname)
+      ways.push(surname + given)
+    }
+  }
+
+  ways
+}
+
+fn dial(all: [Word]) -> List<Digit> {
+  claim result == keys_of_words(all)
+
+  var keys = List<Digit>()
+  for word in all {
+    for byte in word {
+      keys.push(if byte.is_digit() { byte - '0' } else { letters.key_of(byte) })
+    }
+  }
+
+  keys
+}

@@ -1,0 +1,37 @@
+// Whether word search adds just these ways, in any order. They have spaces between them.
+fn adds(name: Name, spelled: Str, minor: [Text] = []) -> Bool {
+  of(name, MinorWords(minor)).sorted() == words.split(spelled).map(way => dial([way])).sorted()
+}
+
+test "letters are dialed by their keys, and digits as themselves" {
+  expect of(:clinic("Ward 10"), MinorWords([])) == [[1, 0, 9, 2, 7, 3]]
+}
+
+test "a clinic is dialed from any later word, and on through the words before it" {
+  expect adds(:clinic("North Heart Center"), "HEARTCENTERNORTH CENTERNORTHHEART")
+}
+
+test "a person is dialed by one word of either name, in either order" {
+  expect adds(:person("John A.", "Smith"), "JOHNSMITH SMITHJOHN ASMITH SMITHA")
+  expect adds(:person("A D", "G-J"), "ADG GAD ADJ JAD AGJ GJA AG GA AJ JA DGJ GJD DG GD DJ JD")
+}
+
+// The two orders then have the same keys.
+test "a person with one name is dialed by any word of it" {
+  name = each(Name.person("", "Red Cloud"), Name.person("Red Cloud", "-"))
+  expect adds(name, "RED RED CLOUD CLOUD")
+}
+
+test "names of one word gain nothing" {
+  expect adds(each(Name.clinic("E.N.T."), Name.person("Sean", "O'Neill")), "")
+}
+
+test "a minor word doesn't start a clinic, but is dialed wherever else it falls" {
+  expect adds(:clinic("The Center of Sleep"), "CENTEROFSLEEPTHE SLEEPTHECENTEROF", ["the", "of"])
+}
+
+test "a minor word doesn't stand in for a longer name, but can be a whole one" {
+  expect adds(:person("Eva", "de la Cruz"), "EVACRUZ CRUZEVA", ["de la"])
+  expect adds(:person("Anh Thu", "La"), "ANHLA LAANH THULA LATHU", ["de la"])
+  expect adds(:person("Jo Al", "De La"), "JODELA DELAJO ALDELA DELAAL", ["de la"])
+}
