@@ -173,7 +173,11 @@ spec fn Call.is_list(self, ids: [Int], fit: Fit) -> Bool {
     and matching.is_listed(
       ids,
       id => entries.get(id) is some(entry) and entry.matches(@dialed, fit),
-      id => entries.get(id) is some(entry) and entry.is_spelled_by(@dialed, fit),
+      id => if entries.get(id) is some(entry) and entry.is_spelled_by(@dialed, fit) {
+        0
+      } else {
+        1
+      },
     )
 }
 

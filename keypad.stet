@@ -97,7 +97,9 @@ BadName is Shown {
 pub type Directory { tree: Tree, names: Names, entries: ProofOnly<List<Entry>> }
   // The tree has each way to dial each entry, and no others.
   claim every way in @tree.book.ways { way.entry < @entries.size }
-  claim every id, entry in @entries { @tree.book.ways_to(id) == ways_to_dial(entry.names()) }
+  claim every id, entry in @entries {
+    @tree.book.ways_to(id, :by_name) == ways_to_dial(entry.names())
+  }
   // Every name is stored.
   claim @names.entry_count == @entries.size and @names.go_with(@tree)
   claim every id, entry in @entries { @names.of(id) == entry.names() }
@@ -159,7 +161,7 @@ spec fn Builder.has_reached(self, entry_count: Int) -> Bool {
 }
 
 spec fn Builder.has_names(self, id: Int, all: [Name]) -> Bool {
-  @names.of(id) == all and @routes.book.ways_to(id) == ways_to_dial(all)
+  @names.of(id) == all and @routes.book.ways_to(id, :by_name) == ways_to_dial(all)
 }
 
 fn Builder.add_entry(edit self, id: Id, entry: Entry, earlier: ProofOnly<List<Entry>>)
@@ -187,18 +189,19 @@ fn Builder.add(edit self, entry: Id, name: Name) fails BadName {
     every id: Int {
       added: List<Name> = if id == entry { [name] } else { [] }
       @names.of(id) == (old @names).of(id) + added
-        and @routes.book.ways_to(id) == (old @routes).book.ways_to(id) + ways_to_dial(added)
+        and @routes.book.ways_to(id, :by_name)
+          == (old @routes).book.ways_to(id, :by_name) + ways_to_dial(added)
     }
   }
 
   claim if succeeds { @has_reached(entry + 1) }
 
   @spelling.split(name) catch flaw { fail BadName { entry, flaw } }
-  @names.add(entry, @routes.add(entry, @spelling.keys), @spelling, proof_only(name))
+  @names.add(entry, @routes.add(entry, :by_name, @spelling.keys), @spelling, proof_only(name))
 
   surname_at = @spelling.surname_at
   if surname_at > 0 {
-    @routes.add(entry, @spelling.keys[surname_at..], @spelling.keys[..surname_at])
+    @routes.add(entry, :by_name, @spelling.keys[surname_at..], @spelling.keys[..surname_at])
   }
 }
 

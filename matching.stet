@@ -7,14 +7,17 @@ import ./letters { Digit }
 // An entry's position in a list.
 pub type Id = Int where 0 <= it < 1 << 48
 
-// The keys that spell one of an entry's names, in one order.
-pub spec data Way { entry: Id, keys: List<Digit> }
+// Whether a way to dial spells a whole name, or is one that word search adds.
+pub type Kind = by_name | by_word
+
+// Some keys that lead to an entry.
+pub spec data Way { entry: Id, kind: Kind, keys: List<Digit> }
 
 // Every way to dial every entry.
 pub spec data Book { ways: List<Way> }
 
-pub spec fn Book.ways_to(self, entry: Int) -> [List<Digit>] {
-  @ways.filter(way => way.entry == entry).map(way => way.keys)
+pub spec fn Book.ways_to(self, entry: Int, kind: Kind) -> [List<Digit>] {
+  @ways.filter(way => way.entry == entry and way.kind == kind).map(way => way.keys)
 }
 
 pub type Fit = exact | one_wrong
@@ -43,17 +46,39 @@ pub spec fn Book.finds(self, digits: [Digit], entry: Int, fit: Fit) -> Bool {
   any way in @ways { way.entry == entry and fits(digits, way.keys, fit) }
 }
 
-// Whether the digits spell one of the entry's names to its last letter.
+// Whether the digits dial one of the entry's ways to its end.
 pub spec fn Book.completes(self, digits: [Digit], entry: Int, fit: Fit) -> Bool {
   any way in @ways {
     way.entry == entry and fits(digits, way.keys, fit) and way.keys.size == digits.size
   }
 }
 
-// Whether the list has each entry that the digits find, once, and no other. Those that they spell
-// in full come first, and otherwise it's in the directory's order.
+pub spec fn Book.finds_by_name(self, digits: [Digit], entry: Int, fit: Fit) -> Bool {
+  any way in @ways {
+    way.entry == entry and way.kind == :by_name and fits(digits, way.keys, fit)
+  }
+}
+
+pub spec fn Book.completes_name(self, digits: [Digit], entry: Int, fit: Fit) -> Bool {
+  any way in @ways {
+    way.entry == entry
+      and way.kind == :by_name
+      and fits(digits, way.keys, fit)
+      and way.keys.size == digits.size
+  }
+}
+
+// Which of the four parts of a list an entry is in.
+pub spec fn Book.tier(self, digits: [Digit], entry: Int, fit: Fit) -> Int {
+  if @completes_name(digits, entry, fit) { return 0 }
+  if @finds_by_name(digits, entry, fit) { return 1 }
+  if @completes(digits, entry, fit) { 2 } else { 3 }
+}
+
+// Whether the list has each entry that the digits find, once, and no other, in the order of their
+// tiers and otherwise in the directory's.
 pub spec fn Book.is_offer(self, ids: [Int], digits: [Digit], fit: Fit) -> Bool {
-  is_listed(ids, id => @finds(digits, id, fit), id => @completes(digits, id, fit))
+  is_listed(ids, id => @finds(digits, id, fit), id => @tier(digits, id, fit))
 }
 
 // This counts entries, and not their names.
@@ -112,16 +137,16 @@ pub spec fn is_ascending(ids: [Int]) -> Bool {
   }
 }
 
-// Whether the list has each member once and nothing else, with the leaders first, and each of the
-// two parts in ascending order.
-pub spec fn is_listed(ids: [Int], is_member: fn(Int) -> Bool, is_leader: fn(Int) -> Bool) -> Bool {
+// Whether the list has each member once and nothing else, with lower tiers first, and each tier in
+// ascending order.
+pub spec fn is_listed(ids: [Int], is_member: fn(Int) -> Bool, tier: fn(Int) -> Int) -> Bool {
   (every id in ids { is_member(id) })
     and (every id: Int {
       if is_member(id) { ids.has(id) }
     })
     and every j in 0..ids.size {
       every i in 0..j {
-        if is_leader(ids[i]) == is_leader(ids[j]) { ids[i] < ids[j] } else { is_leader(ids[i]) }
+        if tier(ids[i]) == tier(ids[j]) { ids[i] < ids[j] } else { tier(ids[i]) < tier(ids[j]) }
       }
     }
 }

@@ -5,8 +5,19 @@ part of tree
 const end_of_route: u8 = 10
 
 // `start` is where the route's keys are in the builder, and `number` is how many were added before
-// it.
-type Route { start: Int, entry: Int, number: Int }
+// it. `target` is twice its entry's id, plus 1 if it's by word. A fourth field would slow the sort.
+type Route { start: Int, target: Target, number: Int }
+type Target = Int where 0 <= it < 1 << 49
+
+fn Route.entry(self) -> Int { @target / 2 }
+
+fn Route.kind(self) -> Kind {
+  if @target % 2 == 0 { :by_name } else { :by_word }
+}
+
+fn Route.stored_id(self, entry_count: Size) -> Int {
+  if @kind() == :by_word { entry_count + @entry() } else { @entry() }
+}
 
 pub type Builder {
   keys: List<u8> = [],
@@ -19,18 +30,25 @@ pub type Builder {
 pub fn Builder.new() -> Builder { Builder {} }
 
 // Adds the route that dials `first` and then `second`, and returns its number. Entries have to come
-// in ascending order.
-pub fn Builder.add(edit self, entry: Id, first: [Digit], second: [Digit] = []) -> ignorable Size {
-  require @routes.is_empty() or @routes[@routes.size - 1].entry <= entry
+// in ascending order, and each entry's routes by name before its routes by word.
+pub fn Builder.add(
+  edit self,
+  entry: Id,
+  kind: Kind,
+  first: [Digit],
+  second: [Digit] = [],
+) -> ignorable Size {
+  require @routes.is_empty() or @routes[@routes.size - 1].entry() <= entry
+  proved require kind == :by_word or @book.ways_to(entry, :by_word).is_empty()
   claim result == old @book.ways.size
-  claim @book.ways == old @book.ways + [Way { entry, keys: first + second }]
+  claim @book.ways == old @book.ways + [Way { entry, kind, keys: first + second }]
 
   number = @routes.size
-  @routes.push(Route { start: @keys.size, entry, number })
+  @routes.push(Route { start: @keys.size, target: entry * 2 + Int(kind == :by_word), number })
   for key in first { @keys.push(key) }
   for key in second { @keys.push(key) }
   @keys.push(end_of_route)
-  @book = proof_only(Book { ways: @book.ways + [Way { entry, keys: first + second }] })
+  @book = proof_only(Book { ways: @book.ways + [Way { entry, kind, keys: first + second }] })
   number
 }
 
@@ -40,13 +58,17 @@ pub fn Builder.pack(take self) -> (Tree, List<Int>) {
   claim every number, way in @book.ways { result.1[number] == result.0.node_at(way.keys) }
 
   Builder { keys, routes, book } = take self
-  id_width = numbers.width_of(routes.last()?.entry else 0)
+  entry_count = (routes.last()?.entry() else -1) + 1
+  var largest_id = 0
+  for route in routes { largest_id = max(largest_id, route.stored_id(entry_count)) }
+  id_width = numbers.width_of(largest_id)
   spec layout = Layout { book, id_width }
 
   var sorted = routes
   var packer = Packer {
     keys,
     id_width,
+    entry_count,
     book,
     spare: copy sorted,
     ends: List.filled(sorted.size, 0),
@@ -63,13 +85,14 @@ pub fn Builder.pack(take self) -> (Tree, List<Int>) {
   ends = packer.ends.map(from_end => bytes.size - from_end)
   bytes.grow_by(numbers.padding, 0)
   bytes.shrink_to_fit()
-  (Tree { bytes, id_width, book }, ends)
+  (Tree { bytes, id_width, entry_count, book }, ends)
 }
 
 // A node needs its children's sizes and goes in front of them, so the tree is written backward.
 type Packer {
   keys: List<u8>,
   id_width: numbers.Width,
+  entry_count: Size,
   spare: List<Route>,
   ends: List<Int>,  // Each route's last node, as a distance from the end of the tree.
   reversed: List<u8> = [],
@@ -185,7 +208,7 @@ fn Packer.put_node(
   proved require children.are(fields.children, @reversed.size - fields.children.bytes.size)
   proved require count == fields.count and can_separate == fields.can_separate
   proved require entries_of(own) == fields.own
-  proved require every route in own { numbers.fits(route.entry, @id_width) }
+  proved require every route in own { numbers.fits(route.entry(), @id_width) }
   proved require 0 <= count <= 1 << 48 and fields.children.bytes.size <= @reversed.size
   claim @reversed == old @reversed + fields.bytes(@id_width).reversed()
   claim never panics
@@ -201,7 +224,10 @@ fn Packer.put_node(
   for i, route in own {
     invariant @reversed == before_ids + numbers.row(entries_of(own[..i]), @id_width)
 
-    if is_new_entry(own, i) { numbers.put(edit @reversed, route.entry, @id_width) }
+    // If any of an entry's routes is by name, then its first one is.
+    if is_new_entry(own, i) {
+      numbers.put(edit @reversed, route.stored_id(@entry_count), @id_width)
+    }
   }
 
   @reversed[node_end..].reverse()
@@ -366,7 +392,7 @@ fn Packer.put_fork(
 fn is_new_entry(routes: [Route], at: Int) -> Bool {
   require 0 <= at < routes.size
 
-  at == 0 or routes[at].entry != routes[at - 1].entry
+  at == 0 or routes[at].entry() != routes[at - 1].entry()
 }
 
 fn count_entries(routes: [Route]) -> Int {

@@ -15,11 +15,13 @@
 //
 //   ids      the entries that end at this node, in ascending order
 //
-// Offsets and ids are little-endian, in as few bytes as their node or tree needs.
+// Offsets and ids are little-endian, in as few bytes as their node or tree needs. If only routes
+// by word bring an entry to a node, the number of entries is added to its id there. So a tree with
+// no such routes spends nothing on telling the two kinds apart.
 part packing, proofs/layout, proofs/packing, proofs/reading, proofs/walking
 
 import ./letters { Digit }
-import ./matching { Book, Id, Way, is_ascending, is_listed, is_start }
+import ./matching { Book, Id, Kind, Way, is_ascending, is_listed, is_start }
 import ./numbers
 
 const child_bits: u16 = 0x3ff
@@ -28,7 +30,13 @@ const can_separate_flag: u16 = 1 << 11
 const offset_width_shift = 12
 
 // `book` has the routes that were packed, and is only there for the claims.
-pub type Tree { bytes: List<u8>, id_width: numbers.Width, pub readonly book: ProofOnly<Book> }
+pub type Tree {
+  bytes: List<u8>,
+  id_width: numbers.Width,
+  entry_count: Size,
+  pub readonly book: ProofOnly<Book>,
+}
+  claim @entry_count == matching.id_limit(@book.ways)
   claim Layout { book: @book, id_width: @id_width }.is_in(@bytes)
 
 // Where some digits lead: the offset of a node, and how many keys of its label they've passed.
@@ -131,17 +139,26 @@ pub fn Tree.can_separate(self, place: Place) -> Bool {
   @node_of(place).can_separate
 }
 
-// Returns the entries that have a route through any of the places, once each. Those with a route
-// that ends at one come first, and each group is in ascending order.
+// The entries that have been read from some nodes, by the kind of route that led to them. An entry
+// may be here more than once, and in both lists.
+type Found { by_name: List<Int> = [], by_word: List<Int> = [] }
+
+spec fn Found.has(self, id: Int) -> Bool { @by_name.has(id) or @by_word.has(id) }
+
+// Returns the entries that have a route through any of the places, once each. Those with a route by
+// name come first. Each of the two groups starts with those whose route of that kind ends at one of
+// the places, and is otherwise in ascending order.
 pub fn Tree.entries(self, places: [Place]) -> List<Int> {
   proved require every place in places { @has(place) }
-  claim is_listed(result, id => @is_under(places, id), id => @ends_at(places, id))
+  claim is_listed(result, id => @is_under(places, id), id => @tier(places, id))
   claim never panics
 
-  var ending = List<Int>(), all = List<Int>()
+  var ending = Found {}, all = Found {}
   for at, place in places {
     invariant every id: Int { all.has(id) == @is_under(places[..at], id) }
     invariant every id: Int { ending.has(id) == @ends_at(places[..at], id) }
+    invariant every id: Int { all.by_name.has(id) == @name_is_under(places[..at], id) }
+    invariant every id: Int { ending.by_name.has(id) == @name_ends_at(places[..at], id) }
 
     node = @node_of(place)
 
@@ -152,13 +169,28 @@ pub fn Tree.entries(self, places: [Place]) -> List<Int> {
   in_menu_order(ending, all)
 }
 
-// Returns each of `all` once, starting with those that are in `first`.
-fn in_menu_order(take first: List<Int>, take all: List<Int>) -> List<Int> {
-  proved require every id in first { all.has(id) }
-  claim is_listed(result, id => all.has(id), id => first.has(id))
+// Returns each of `all` once, starting with those that were found by name.
+fn in_menu_order(take ending: Found, take all: Found) -> List<Int> {
+  proved require every id in ending.by_name { all.by_name.has(id) }
+  proved require every id in ending.by_word { all.has(id) }
+  claim is_listed(result, id => all.has(id), id => tier_among(ending, all, id))
   claim never panics
 
-  sort_distinct(edit all)
+  sort_distinct(edit all.by_name)
+  if all.by_word.is_empty() { return starting_with(ending.by_name, all.by_name) }
+
+  sort_distinct(edit all.by_word)
+  all.by_word.retain(entry => not is_among(all.by_name, entry))
+  ending.by_word.retain(entry => not is_among(all.by_name, entry))
+  starting_with(ending.by_name, all.by_name) + starting_with(ending.by_word, all.by_word)
+}
+
+// Returns `all`, with those that are in `first` moved to the front.
+fn starting_with(take first: List<Int>, take all: List<Int>) -> List<Int> {
+  proved require is_ascending(all) and every id in first { all.has(id) }
+  claim is_listed(result, id => all.has(id), id => if first.has(id) { 0 } else { 1 })
+  claim never panics
+
   if first.is_empty() { return all }
 
   sort_distinct(edit first)
@@ -180,10 +212,15 @@ inline fn is_among(ascending: [Int], id: Int) -> Bool {
 }
 
 // Appends the entry of each route through this place, so an entry may be appended more than once.
-fn Tree.add_branch(self, place: Place, edit entries: List<Int>) {
+fn Tree.add_branch(self, place: Place, edit entries: Found) {
   proved require @has(place)
   claim every id: Int {
     entries.has(id) == ((old entries).has(id) or @book.finds(place.keys, id, :exact))
+  }
+
+  claim every id: Int {
+    entries.by_name.has(id)
+      == ((old entries).by_name.has(id) or @book.finds_by_name(place.keys, id, :exact))
   }
 
   claim never panics
@@ -196,6 +233,11 @@ fn Tree.add_branch(self, place: Place, edit entries: List<Int>) {
     invariant every id: Int {
       (entries.has(id) or is_in_any(@book, branches, id))
         == ((old entries).has(id) or @book.finds(place.keys, id, :exact))
+    }
+
+    invariant every id: Int {
+      (entries.by_name.has(id) or name_is_in_any(@book, branches, id))
+        == ((old entries).by_name.has(id) or @book.finds_by_name(place.keys, id, :exact))
     }
 
     decreases max(@bytes.size - at, 0)
@@ -264,10 +306,15 @@ inline fn Tree.child_over(self, node: Node, target: Int, key: ProofOnly<Digit>) 
   (Digit(later.trailing_zeros()), rank)
 }
 
-fn Tree.add_own(self, node: Node, edit entries: List<Int>) {
+fn Tree.add_own(self, node: Node, edit entries: Found) {
   proved require @is_node(node)
   claim every id: Int {
     entries.has(id) == ((old entries).has(id) or @book.completes(node.stem, id, :exact))
+  }
+
+  claim every id: Int {
+    entries.by_name.has(id)
+      == ((old entries).by_name.has(id) or @book.completes_name(node.stem, id, :exact))
   }
 
   claim never panics
@@ -276,9 +323,22 @@ fn Tree.add_own(self, node: Node, edit entries: List<Int>) {
   proof @ids_are_there(node)
   proof own_ids_are_completed(@book, node.stem)
   for i in 0..node.own_count {
-    invariant entries == old entries + own[..i]
+    invariant every id: Int {
+      entries.has(id) == ((old entries).has(id) or own[..i].has(id))
+    }
 
-    entries.push(numbers.load(@bytes, node.ids_at + i * @id_width, @id_width))
+    invariant every id: Int {
+      entries.by_name.has(id)
+        == ((old entries).by_name.has(id)
+          or (own[..i].has(id) and @book.completes_name(node.stem, id, :exact)))
+    }
+
+    stored = numbers.load(@bytes, node.ids_at + i * @id_width, @id_width)
+    if stored < @entry_count {
+      entries.by_name.push(stored)
+    } else {
+      entries.by_word.push(stored - @entry_count)
+    }
   }
 }
 

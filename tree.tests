@@ -1,8 +1,12 @@
-// Each item of `entries` is the routes of one entry, with spaces between them.
+// Each item of `entries` is the routes of one entry, with spaces between them. A route by word
+// starts with w.
 fn tree_of(entries: [Str]) -> Tree {
   var builder = Builder.new()
   for entry, routes in entries {
-    for route in routes.words() { builder.add(entry, keys_of(route)) }
+    for route in routes.words() {
+      kind: Kind = if route.starts_with("w") { :by_word } else { :by_name }
+      builder.add(entry, kind, keys_of(route.trim_prefix("w")))
+    }
   }
 
   builder.pack().0
@@ -23,6 +27,28 @@ test "the format, worked by hand" {
     [4, 0x76, 1],                       // 5, then 67, and entry 1
     [0; numbers.padding],
   ])
+}
+
+test "the format with routes by word, worked by hand" {
+  expect tree_of(["23 w23 w4", "4 w23"]).bytes == concat([
+    [1, 0x14, 0x10, 2, 8],     // Children at 2 and 4, and two entries
+    [3, 3, 0, 4, 2, 2, 0, 3],  // 2, then 3, with entry 0 by name and entry 1 by word
+    [1, 0, 4, 2, 2, 2, 1],     // 4, with entry 0 by word and entry 1 by name
+    [0; numbers.padding],
+  ])
+}
+
+test "routes by name are listed before routes by word, and in each, those that end first" {
+  tree = tree_of(["9 w234", "9 w23 w235", "234 w23", "23 w23", "9 w23", "235"])
+  expect tree.entries([try tree.place_of("23")]) == [3, 2, 5, 1, 4, 0]
+  expect tree.count(try tree.place_of("23")) == 6
+}
+
+test "an id that's stored for a route by word can need one more byte than the entry's own" {
+  size = each(1, 2, 128, 129, 256, 257)
+  routes = List.filled_by(size, i => "1{i.zero_pad(3)} w2{i.zero_pad(3)}")
+  tree = tree_of(routes.map(route => route[..]))
+  expect tree.entries([try tree.place_of(each("1", "2"))]) == List.filled_by(size, i => i)
 }
 
 test "an empty tree leads nowhere" {
@@ -60,7 +86,7 @@ test "every route of a tree with wide offsets and ids leads to its entry" {
 
 test "a route's keys can be recovered from where it ends" (routes: List<List<Digit>>) {
   var builder = Builder.new()
-  for entry, route in routes { builder.add(entry, route) }
+  for entry, route in routes { builder.add(entry, :by_name, route) }
   (tree, ends) = builder.pack()
   expect ends.size == routes.size
   for number, route in routes {

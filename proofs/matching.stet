@@ -93,9 +93,15 @@ pub proof fn Book.offer_has_count(self, ids: [Int], digits: [Digit], fit: Fit) {
 }
 
 pub proof fn Book.finds_by_ways(self, digits: [Digit], id: Int, fit: Fit) {
-  claim @finds(digits, id, fit) == any keys in @ways_to(id) { fits(digits, keys, fit) }
+  spec by_name = @ways_to(id, :by_name)
+  spec all = by_name + @ways_to(id, :by_word)
+
+  claim @finds(digits, id, fit) == any keys in all { fits(digits, keys, fit) }
   claim @completes(digits, id, fit)
-    == any keys in @ways_to(id) { fits(digits, keys, fit) and keys.size == digits.size }
+    == any keys in all { fits(digits, keys, fit) and keys.size == digits.size }
+  claim @finds_by_name(digits, id, fit) == any keys in by_name { fits(digits, keys, fit) }
+  claim @completes_name(digits, id, fit)
+    == any keys in by_name { fits(digits, keys, fit) and keys.size == digits.size }
 }
 
 pub proof fn Book.no_match_is_final(self, digits: [Digit], more: [Digit], fit: Fit) {

@@ -4,7 +4,8 @@ part of tree
 // Whether the route stands for the way that has its number, and that way's keys are at its start.
 spec fn is_stored(route: Route, keys: [u8], book: Book) -> Bool {
   book.ways.get(route.number) is some(way)
-    and way.entry == route.entry
+    and way.entry == route.entry()
+    and way.kind == route.kind()
     and 0 <= route.start
     and route.start + way.keys.size < keys.size
     and keys[route.start + way.keys.size] == end_of_route
@@ -15,7 +16,7 @@ spec fn keys_of(book: Book, route: Route) -> [Digit] { book.ways.get(route.numbe
 
 spec fn is_by_entry(routes: [Route]) -> Bool {
   every j in 0..routes.size {
-    every i in 0..j { routes[i].entry <= routes[j].entry }
+    every i in 0..j { routes[i].target <= routes[j].target }
   }
 }
 
@@ -138,15 +139,15 @@ spec fn entries_of(routes: [Route]) -> [Int] {
 
   last = routes.last() else return []
   before = routes[..routes.size - 1]
-  entries_of(before) + if before.last()?.entry == last.entry { [] } else { [last.entry] }
+  entries_of(before) + if before.last()?.entry() == last.entry() { [] } else { [last.entry()] }
 }
 
 proof fn entries_are_listed_once(routes: [Route]) {
   require is_by_entry(routes)
   claim is_ascending(entries_of(routes))
-  claim every route in routes { entries_of(routes).has(route.entry) }
+  claim every route in routes { entries_of(routes).has(route.entry()) }
   claim every entry in entries_of(routes) {
-    any route in routes { route.entry == entry }
+    any route in routes { route.entry() == entry }
   }
 
   if routes.size > 0 { entries_are_listed_once(routes[..routes.size - 1]) }
@@ -199,7 +200,7 @@ proof fn own_group(routes: [Route], keys: [u8], book: Book, stem: [Digit]) {
   require is_group(routes, keys, book, stem)
 
   claim entries_of(own) == own_ids(book, stem)
-  claim every route in own { book.ways.get(route.number)?.entry == route.entry }
+  claim every route in own { book.ways.get(route.number)?.entry == route.entry() }
   claim every number, way in book.ways {
     (way.keys == stem) == any route in own { route.number == number }
   }

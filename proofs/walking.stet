@@ -9,6 +9,26 @@ pub spec fn Tree.ends_at(self, places: [Place], id: Int) -> Bool {
   any place in places { @book.completes(place.keys, id, :exact) }
 }
 
+pub spec fn Tree.name_is_under(self, places: [Place], id: Int) -> Bool {
+  any place in places { @book.finds_by_name(place.keys, id, :exact) }
+}
+
+pub spec fn Tree.name_ends_at(self, places: [Place], id: Int) -> Bool {
+  any place in places { @book.completes_name(place.keys, id, :exact) }
+}
+
+pub spec fn Tree.tier(self, places: [Place], id: Int) -> Int {
+  if @name_ends_at(places, id) { return 0 }
+  if @name_is_under(places, id) { return 1 }
+  if @ends_at(places, id) { 2 } else { 3 }
+}
+
+spec fn tier_among(ending: Found, all: Found, id: Int) -> Int {
+  if ending.by_name.has(id) { return 0 }
+  if all.by_name.has(id) { return 1 }
+  if ending.has(id) { 2 } else { 3 }
+}
+
 pub spec fn Tree.stem(self, keys: [Digit]) -> [Digit] { stem_of(@book, keys) }
 
 // Whether the branches that some keys lead to follow one another, starting at `at`.
@@ -22,6 +42,11 @@ spec fn Layout.are_adjacent(self, branches: [List<Digit>], at: Int) -> Bool {
 spec fn is_in_any(book: Book, branches: [List<Digit>], id: Int) -> Bool {
   first = branches.first() else return false
   book.finds(first, id, :exact) or is_in_any(book, branches[1..], id)
+}
+
+spec fn name_is_in_any(book: Book, branches: [List<Digit>], id: Int) -> Bool {
+  first = branches.first() else return false
+  book.finds_by_name(first, id, :exact) or name_is_in_any(book, branches[1..], id)
 }
 
 // The heads of a node's children from some key up, followed by `rest`.
