@@ -9,8 +9,9 @@ pub type MenuSize = Int where it >= 1
 
 pub const default_menu_size = 5
 
-// What the line should do. A list has each entry's id once, and is never empty. Names that were
-// dialed to their last letter come first, and otherwise it's in the directory's order.
+// What the line should do. A list has each entry's id once, and is never empty. Entries that match
+// without word search come before the others. Each of those groups starts with the entries that
+// were dialed to their last letter, and is otherwise in the directory's order.
 pub type Answer =
   | listen                  // Wait for another digit.
   | menu(List<Int>)         // These entries match exactly.
@@ -111,7 +112,7 @@ fn Call.advance(edit self, digit: Digit) {
   @dialed = proof_only(@dialed + [digit])
 }
 
-// Returns how many entries have a name that starts with exactly the digits so far.
+// Returns how many entries can be dialed in a way that starts with exactly the digits so far.
 pub fn Call.match_count(self) -> Int {
   claim result == @count(:exact)
   claim never panics
@@ -162,22 +163,17 @@ spec fn Call.count(self, fit: Fit) -> Int { @directory.count(@dialed, fit) }
 spec fn Directory.count(self, digits: [Digit], fit: Fit) -> Int {
   opaque
 
-  @entries.count(entry => entry.matches(digits, fit))
+  @entries.count(entry => entry.matches(digits, fit, @word_search))
 }
 
-// Whether the list has each entry that matches, once, and no other. Those with a name that has been
-// dialed in full come first.
+// Whether the list has each entry that matches, once, and no other, in the order of their tiers.
 spec fn Call.is_list(self, ids: [Int], fit: Fit) -> Bool {
   entries = @directory.entries
   ids.size == @count(fit)
     and matching.is_listed(
       ids,
-      id => entries.get(id) is some(entry) and entry.matches(@dialed, fit),
-      id => if entries.get(id) is some(entry) and entry.is_spelled_by(@dialed, fit) {
-        0
-      } else {
-        1
-      },
+      id => entries.get(id) is some(entry) and entry.matches(@dialed, fit, @directory.word_search),
+      id => entries.get(id)?.tier(@dialed, fit, @directory.word_search) else 3,
     )
 }
 

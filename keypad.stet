@@ -13,6 +13,8 @@ import ./names { Names }
 import ./near
 import ./spelling { Spelling, can_be_dialed, keys_of }
 import ./tree { Place, Tree }
+import ./word_ways { ways_by_word }
+import ./words { MinorWords }
 
 // Either :clinic(name) or :person(given name, surname). A person can be dialed in either order.
 pub type Name = spelling.Name
@@ -22,6 +24,11 @@ pub type Flaw = spelling.Flaw
 
 // Something that a caller can ask for. `name` is the one to read out, and aliases find it too.
 pub data Entry { name: Name, aliases: List<Name> = [] }
+
+// Lets a caller start a clinic at any word, and dial one word of a person's given name or surname
+// in place of all of it. A minor word can't be used for either. Each item of `minor_words` is
+// divided into words as a name is, and has no effect if it would be refused as a name.
+pub data WordSearch { minor_words: List<Text> = [] }
 
 spec fn Entry.names(self) -> [Name] { [@name] + @aliases }
 
@@ -56,13 +63,30 @@ spec fn ways_to_dial(names: [Name]) -> [List<Digit>] {
   })
 }
 
-// Whether the digits start one of the entry's names, exactly or with one of them wrong.
-spec fn Entry.matches(self, digits: [Digit], fit: Fit) -> Bool {
-  any keys in ways_to_dial(@names()) { fits(digits, keys, fit) }
+spec fn added_ways(names: [Name], word_search: WordSearch?) -> [List<Digit>] {
+  search = word_search else return []
+  names.flat_map(name => ways_by_word(name, search.minor_words))
 }
 
-spec fn Entry.is_spelled_by(self, digits: [Digit], fit: Fit) -> Bool {
-  any keys in ways_to_dial(@names()) { fits(digits, keys, fit) and keys.size == digits.size }
+spec fn Entry.ways(self, word_search: WordSearch?) -> [List<Digit>] {
+  ways_to_dial(@names()) + added_ways(@names(), word_search)
+}
+
+// Whether the digits start one of the ways to dial the entry, exactly or with one of them wrong.
+spec fn Entry.matches(self, digits: [Digit], fit: Fit, word_search: WordSearch?) -> Bool {
+  any keys in @ways(word_search) { fits(digits, keys, fit) }
+}
+
+spec fn Entry.is_spelled_by(self, digits: [Digit], fit: Fit, word_search: WordSearch?) -> Bool {
+  any keys in @ways(word_search) { fits(digits, keys, fit) and keys.size == digits.size }
+}
+
+// Which part of a list the entry is in. Those that match without word search come first, and each
+// of the two groups starts with those that have been dialed to their end.
+spec fn Entry.tier(self, digits: [Digit], fit: Fit, word_search: WordSearch?) -> Int {
+  if @is_spelled_by(digits, fit, none) { return 0 }
+  if @matches(digits, fit, none) { return 1 }
+  if @is_spelled_by(digits, fit, word_search) { 2 } else { 3 }
 }
 
 pub fn clinic(name: Str, aliases: [Str] = []) -> Entry {
@@ -94,18 +118,24 @@ BadName is Shown {
 }
 
 // A packed list of entries. Each is known by its position in the list that was packed.
-pub type Directory { tree: Tree, names: Names, entries: ProofOnly<List<Entry>> }
+pub type Directory {
+  tree: Tree,
+  names: Names,
+  entries: ProofOnly<List<Entry>>,
+  word_search: ProofOnly<WordSearch?>,
+}
   // The tree has each way to dial each entry, and no others.
   claim every way in @tree.book.ways { way.entry < @entries.size }
   claim every id, entry in @entries {
     @tree.book.ways_to(id, :by_name) == ways_to_dial(entry.names())
+      and @tree.book.ways_to(id, :by_word) == added_ways(entry.names(), @word_search)
   }
   // Every name is stored.
   claim @names.entry_count == @entries.size and @names.go_with(@tree)
   claim every id, entry in @entries { @names.of(id) == entry.names() }
 
-// Fails at the first name that a caller couldn't dial.
-pub fn pack(entries: [Entry]) -> Directory fails BadName {
+// Fails at the first name that a caller couldn't dial. Word search is off unless it's given.
+pub fn pack(entries: [Entry], word_search: WordSearch? = none) -> Directory fails BadName {
   claim succeeds == every entry in entries { entry.can_be_dialed() }
   claim if fails bad {
     entries.find_where(entry => not entry.can_be_dialed()) == bad.entry
@@ -115,7 +145,10 @@ pub fn pack(entries: [Entry]) -> Directory fails BadName {
   // Nobody is packed under a name that has lost a letter, since callers couldn't spell it.
   claim if entries.any(entry => entry.is_damaged()) { fails }
 
-  claim if succeeds { result.entries == entries }
+  claim if succeeds {
+    result.entries == entries and result.word_search == word_search
+  }
+
   claim if succeeds { result.size() == entries.size }
   claim if succeeds {
     every id, entry in entries { result.entry(id) == entry }
@@ -124,10 +157,14 @@ pub fn pack(entries: [Entry]) -> Directory fails BadName {
   claim never panics except ["deep recursion"]
   claim terminates
 
-  var builder = Builder {}
+  var builder = Builder {
+    minor_words: word_search.map(search => MinorWords(search.minor_words)),
+    word_search: proof_only(word_search),
+  }
+
   for id, entry in entries {
     // The builder has the names and the ways to dial of the entries so far, and no others.
-    invariant builder.has(entries[..id])
+    invariant builder.has(entries[..id]) and builder.word_search == word_search
     invariant every done in entries[..id] { done.can_be_dialed() }
 
     builder.add_entry(id, entry, proof_only(entries[..id]))
@@ -139,25 +176,41 @@ pub fn pack(entries: [Entry]) -> Directory fails BadName {
   }
 
   names = (take builder.names).pack(route_ends, proof_only(tree))
-  Directory { tree, names, entries: proof_only(entries) }
+  Directory { tree, names, entries: proof_only(entries), word_search: proof_only(word_search) }
 }
 
 type Builder {
   routes: tree.Builder = tree.Builder.new(),
   names: names.Builder = names.Builder.new(),
   spelling: Spelling = Spelling.new(),
+  minor_words: MinorWords?,  // This is none if word search is off.
+  word_search: ProofOnly<WordSearch?>,
 }
+  claim if @word_search is some(search) {
+    @minor_words is some(minor) and minor.listed == search.minor_words
+  } else {
+    @minor_words is none
+  }
 
 // Whether it has been given just these entries.
 spec fn Builder.has(self, entries: [Entry]) -> Bool {
-  @has_reached(entries.size) and every id, entry in entries { @has_names(id, entry.names()) }
+  @has_reached(entries.size) and every id, entry in entries { @has_entry(id, entry) }
+}
+
+spec fn Builder.has_entry(self, id: Int, entry: Entry) -> Bool {
+  @has_names(id, entry.names())
+    and @routes.book.ways_to(id, :by_word) == added_ways(entry.names(), @word_search)
 }
 
 spec fn Builder.has_reached(self, entry_count: Int) -> Bool {
   @names.entry_count() == entry_count
     and @names.goes_with(@routes.book)
     and (every way in @routes.book.ways { way.entry < entry_count })
-    and every id: Int { id < entry_count or @has_names(id, []) }
+    and every id: Int { id < entry_count or @has_only_names(id, []) }
+}
+
+spec fn Builder.has_only_names(self, id: Int, all: [Name]) -> Bool {
+  @has_names(id, all) and @routes.book.ways_to(id, :by_word).is_empty()
 }
 
 spec fn Builder.has_names(self, id: Int, all: [Name]) -> Bool {
@@ -173,16 +226,25 @@ fn Builder.add_entry(edit self, id: Id, entry: Entry, earlier: ProofOnly<List<En
 
   @add(id, entry.name)
   for at, alias in entry.aliases {
-    invariant @has_reached(id + 1) and @has_names(id, [entry.name] + entry.aliases[..at])
-    invariant every other, done in earlier { @has_names(other, done.names()) }
+    invariant @has_reached(id + 1) and @has_only_names(id, [entry.name] + entry.aliases[..at])
+    invariant every other, done in earlier { @has_entry(other, done) }
     invariant every done in entry.aliases[..at] { can_be_dialed(done) }
 
     @add(id, alias)
   }
+
+  if @minor_words is some(minor) { add_ways_by_word(edit @routes, id, entry, minor) }
+}
+
+fn add_ways_by_word(edit routes: tree.Builder, id: Id, entry: Entry, minor: MinorWords) {
+  var ways = word_ways.of(entry.name, minor)
+  for alias in entry.aliases { ways.append(word_ways.of(alias, minor)) }
+  for keys in ways { routes.add(id, :by_word, keys) }
 }
 
 fn Builder.add(edit self, entry: Id, name: Name) fails BadName {
   proved require @has_reached(entry) or @has_reached(entry + 1)
+  proved require @routes.book.ways_to(entry, :by_word).is_empty()
   claim succeeds == can_be_dialed(name)
   claim if fails bad { bad.entry == entry and spelling.has_flaw(name, bad.flaw) }
   claim if succeeds {
@@ -191,6 +253,7 @@ fn Builder.add(edit self, entry: Id, name: Name) fails BadName {
       @names.of(id) == (old @names).of(id) + added
         and @routes.book.ways_to(id, :by_name)
           == (old @routes).book.ways_to(id, :by_name) + ways_to_dial(added)
+        and @routes.book.ways_to(id, :by_word) == (old @routes).book.ways_to(id, :by_word)
     }
   }
 
@@ -208,7 +271,8 @@ fn Builder.add(edit self, entry: Id, name: Name) fails BadName {
 // Returns the number of entries.
 pub fn Directory.size(self) -> Size { @names.entry_count }
 
-// Returns the size of all the packed data, which has the tree and every spelling.
+// Returns the size of all the packed data, which has the tree and every spelling. All that word
+// search stores is in the tree.
 pub fn Directory.size_in_bytes(self) -> Size { @tree.size_in_bytes() + @names.size_in_bytes() }
 
 // Returns an entry's name to read out, with a space between a given name and a surname.

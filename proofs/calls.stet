@@ -4,14 +4,14 @@ part of keypad
 proof fn Directory.finds_matches(self, digits: [Digit], fit: Fit) {
   claim every id: Int {
     @tree.book.finds(digits, id, fit)
-      == (@entries.get(id) is some(entry) and entry.matches(digits, fit))
+      == (@entries.get(id) is some(entry) and entry.matches(digits, fit, @word_search))
   } by {
     @tree.book.finds_by_ways(digits, id, fit)
   }
 
   claim every id: Int {
     @tree.book.completes(digits, id, fit)
-      == (@entries.get(id) is some(entry) and entry.is_spelled_by(digits, fit))
+      == (@entries.get(id) is some(entry) and entry.is_spelled_by(digits, fit, @word_search))
   }
 }
 
@@ -22,7 +22,7 @@ proof fn Directory.counts_agree(self, digits: [Digit], fit: Fit) {
   @finds_matches(digits, fit)
   count_by_id(
     @entries,
-    entry => entry.matches(digits, fit),
+    entry => entry.matches(digits, fit, @word_search),
     matching.id_limit(@tree.book.ways),
     id => @tree.book.finds(digits, id, fit),
   )
@@ -116,11 +116,12 @@ proof fn none_or_one(limit: Int, is_wrong: fn(Int) -> Bool) {
 proof fn Call.is_counted(self, id: Int, keys: [Digit], fit: Fit) {
   require @directory.entries.get(id) is some(entry) and ways_to_dial(entry.names()).has(keys)
   require fits(@dialed, keys, fit)
-  claim @directory.entries[id].matches(@dialed, fit) and @count(fit) > 0
+  claim @directory.entries[id].matches(@dialed, fit, @directory.word_search) and @count(fit) > 0
 }
 
 proof fn Call.has_a_name(self, id: Int, fit: Fit) {
-  require @directory.entries.get(id) is some(entry) and entry.matches(@dialed, fit)
+  require @directory.entries.get(id) is some(entry)
+    and entry.matches(@dialed, fit, @directory.word_search)
   claim any keys: Digits {
     @directory.is_name_of(id, keys.digits)
       and wrong_digits(@dialed, keys.digits) == Int(fit == :one_wrong)
