@@ -18,6 +18,19 @@ test "every entry that can be dialed comes back as it was packed" (drawn: List<E
   expect List.filled_by(directory.size(), id => directory.entry(id)) == entries
 }
 
+test "word search changes no refusal and no spelling" (entries: List<Entry>, search: WordSearch) {
+  expect refusal_of(entries, search) == refusal_of(entries, none)
+
+  packable = entries.filter(entry => can_pack(entry))
+  directory = pack(packable, search)
+  expect List.filled_by(directory.size(), id => directory.entry(id)) == packable
+}
+
+fn refusal_of(entries: [Entry], word_search: WordSearch?) -> BadName? {
+  _ = pack(entries, word_search) catch refusal { return refusal }
+  none
+}
+
 fn can_pack(entry: Entry) -> Bool {
   _ = pack([entry]) catch _ { return false }
   true

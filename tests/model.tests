@@ -1,10 +1,21 @@
 // A slow directory that follows the spec's words, with no tree and none of the package's logic.
-import keypad { Answer, Entry, Name }
+import keypad { Answer, Entry, Name, WordSearch }
 
-// For each entry, every string of digits that spells one of its names in full.
-pub type Model { spellings: List<List<Text>> }
+// For each entry, every string of digits that dials it in full. `whole_names` has just those that
+// don't need word search.
+pub type Model { pub readonly spellings: List<List<Text>>, whole_names: List<List<Text>> }
 
-pub fn Model.new(entries: [Entry]) -> Model { Model { spellings: entries.map(spellings_of) } }
+pub fn Model.new(entries: [Entry], word_search: WordSearch? = none) -> Model {
+  whole_names = entries.map(spellings_of)
+  search = word_search else return Model { spellings: whole_names, whole_names }
+  minor =
+    search.minor_words.filter(item => not item.contains("王")).flat_map(item => words_in(item))
+  spellings = entries.map(entry => {
+    spellings_of(entry) + ([entry.name] + entry.aliases).flat_map(name => ways_by_word(name, minor))
+  })
+
+  Model { spellings, whole_names }
+}
 
 pub fn spellings_of(entry: Entry) -> List<Text> {
   ([entry.name] + entry.aliases).flat_map(ways_to_dial)
@@ -15,6 +26,38 @@ fn ways_to_dial(name: Name) -> List<Text> {
     :clinic(text) => [digits_for(text)]
     :person(given, surname) => [digits_for(given + surname), digits_for(surname + given)]
   }
+}
+
+fn ways_by_word(name: Name, minor: [Text]) -> List<Text> {
+  var ways = List<Text>()
+  match name {
+    :clinic(text) => {
+      var words = words_in(text)
+      for _ in 1..words.size {
+        first = words.remove(0)
+        words.push(first)
+        if not minor.has(words[0]) { ways.push(digits_for(words.join(""))) }
+      }
+    }
+    :person(given, surname) => for first in whole_or_one_word(given, minor) {
+      for last in whole_or_one_word(surname, minor) {
+        ways.append(ways_to_dial(:person(first, last)))
+      }
+    }
+  }
+
+  ways
+}
+
+fn whole_or_one_word(text: Str, minor: [Text]) -> List<Text> {
+  words_in(text).filter(word => not minor.has(word)) + ["{text}"]
+}
+
+// The model only knows these dividers, and only knows 王 as a reason to refuse a minor word.
+fn words_in(text: Str) -> List<Text> {
+  var spaced = "{text}"
+  for divider in "\t\u{a0}-–/&+,()".chars { spaced = spaced.replace("{divider}", " ") }
+  spaced.split(' ').map(piece => plain_form(piece)).filter(word => not word.is_empty())
 }
 
 const keys: [Str; 10] = ["0", "1", "2abc", "3def", "4ghi", "5jkl", "6mno", "7pqrs", "8tuv", "9wxyz"]
@@ -32,10 +75,17 @@ const plain_forms: List<(Text, Text)> = [
   ("𝟕", "7"),
 ]
 
-fn digits_for(text: Str) -> Text {
+fn plain_form(text: Str) -> Text {
   var plain = text.lower_ascii()
   for (written, dialed) in plain_forms { plain = plain.replace(written, dialed) }
-  plain.bytes.filter_map(c => keys.find_where(key => key.has(c))).map(n => "{n}").join("")
+  plain.bytes.filter(c => c.is_letter() or c.is_digit()).utf8_lossy()
+}
+
+fn digits_for(text: Str) -> Text {
+  plain_form(text).bytes
+    .filter_map(c => keys.find_where(key => key.has(c)))
+    .map(n => "{n}")
+    .join("")
 }
 
 fn starts_with(spelling: Str, dialed: Str, wrong_digits: Int) -> Bool {
@@ -78,9 +128,10 @@ pub fn Model.answer(self, dialed: Str, menu_size: Int) -> Answer {
 pub fn Model.finish(self, dialed: Str) -> Answer {
   wrong_digits = @wrong_digits(dialed)
   ids = @matches(dialed, wrong_digits).sorted_by(id => {
-    not @spellings[id].any(
-      spelling => spelling.size == dialed.size and starts_with(spelling, dialed, wrong_digits)
-    )
+    is_old = @whole_names[id].any(spelling => starts_with(spelling, dialed, wrong_digits))
+    ways = if is_old { @whole_names[id] } else { @spellings[id] }
+    is_in_full = ways.any(way => way.size == dialed.size and starts_with(way, dialed, wrong_digits))
+    (not is_old, not is_in_full)
   })
 
   if ids.is_empty() {

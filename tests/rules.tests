@@ -1,5 +1,5 @@
 // Checks the rules in NOTES.md on many directories.
-import keypad { Answer, Digit, Directory, Entry, Name }
+import keypad { Answer, Digit, Directory, Entry, Name, WordSearch }
 import random
 
 import ./model { Model, spellings_of }
@@ -100,6 +100,18 @@ fn varied_entries(edit rng: random.Rng, count: Int) -> List<Entry> {
   })
 }
 
+// One way to dial some entry, to a digit past its end, with up to that many digits changed.
+fn some_call(edit rng: random.Rng, model: Model, slips: Int) -> Text {
+  ways = model.spellings[rng.below(model.spellings.size)]
+  var digits = "{ways[rng.below(ways.size)]}{rng.below(10)}"
+  for _ in 0..slips {
+    at = rng.below(digits.size)
+    digits = "{digits[..at]}{rng.below(10)}{digits[at + 1..]}"
+  }
+
+  digits
+}
+
 // Dials some names to one digit past their end, with no wrong digit, and then one, and then two.
 fn check_varied_directory(edit rng: random.Rng, size: Int) {
   entries = varied_entries(edit rng, size)
@@ -108,13 +120,7 @@ fn check_varied_directory(edit rng: random.Rng, size: Int) {
 
   model = Model(entries)
   for slips in 0..3 {
-    ways = spellings_of(entries[rng.below(size)])
-    var digits = "{ways[rng.below(ways.size)]}{rng.below(10)}"
-    for _ in 0..slips {
-      at = rng.below(digits.size)
-      digits = "{digits[..at]}{rng.below(10)}{digits[at + 1..]}"
-    }
-
+    digits = some_call(edit rng, model, slips)
     check_call(directory, model, digits, 1 + rng.below(9))
   }
 }
@@ -167,6 +173,87 @@ test "one slip never leaves a caller with nothing" (seed: u32) {
       at = rng.below(digits.size)
       call = directory.dial("{digits[..at]}{rng.below(10)}{digits[at + 1..]}")
       expect call.match_count() > 0 or offered(call.finish()).count(other => other == id) == 1
+    }
+  }
+}
+
+// The rest have word search on.
+
+// Up to four words, with marks between them that may or may not divide them.
+fn phrase(edit rng: random.Rng, words: [Text]) -> Text {
+  marks = "     \t\u{a0}-–/&+,()'._".char_list()
+  var text = ""
+  for _ in 0..rng.below(5) {
+    text.add("{words[rng.below(words.size)]}{marks[rng.below(marks.size)]}")
+  }
+
+  text.trim()
+}
+
+fn wordy_name(edit rng: random.Rng, words: [Text]) -> Name {
+  loop {
+    first = phrase(edit rng, words)
+    name: Name = if rng.chance(0.5) {
+      :clinic(first)
+    } else {
+      :person(first, phrase(edit rng, words))
+    }
+
+    if not spellings_of(Entry { name }).has("") { return name }
+  }
+}
+
+// The names and the minor words are all drawn from the same few words.
+fn wordy_entries(edit rng: random.Rng, count: Int) -> (List<Entry>, WordSearch) {
+  words = List.filled_by(2 + count / 8, _ => crowded_word(edit rng))
+    + List.filled_by(2 + count / 8, _ => varied_word(edit rng))
+  entries = List.filled_by(count, _ => Entry {
+    name: wordy_name(edit rng, words),
+    aliases: List.filled_by(rng.below(2), _ => wordy_name(edit rng, words)),
+  })
+
+  minor_words = List.filled_by(rng.below(3), _ => phrase(edit rng, words + ["王"]).upper_ascii())
+  (entries, WordSearch { minor_words })
+}
+
+fn check_wordy_directory(edit rng: random.Rng, size: Int) {
+  (entries, search) = wordy_entries(edit rng, size)
+  directory = keypad.pack(entries, search)
+  for id, entry in entries { expect directory.entry(id) == entry }
+
+  model = Model(entries, search)
+  for slips in [0, 0, 1, 1, 2] {
+    digits = some_call(edit rng, model, slips)
+    check_call(directory, model, digits, 1 + rng.below(4))
+  }
+}
+
+test "calls agree with the model with word search on" (seed: u32) {
+  var rng = random.new(seed)
+  check_wordy_directory(edit rng, 1 + rng.below(16))
+}
+
+// An id that's stored for a new way needs a second byte from 129 entries on.
+test "word search agrees with the model where counts and ids outgrow a byte" {
+  set_time_limit(120s)
+  size = each(128, 129, 256, 257)
+  var rng = random.new(u32(size))
+  check_wordy_directory(edit rng, size)
+}
+
+test "word search never loses a match, moves one down or offers one twice" (seed: u32) {
+  var rng = random.new(seed)
+  (entries, search) = wordy_entries(edit rng, 20)
+  (plain, searchable) = (keypad.pack(entries), keypad.pack(entries, search))
+  model = Model(entries, search)
+  for slips in [0, 0, 0, 1] {
+    digits = some_call(edit rng, model, slips)
+    for end in 0..=digits.size {
+      after = searchable.dial(digits[..end]).finish()
+      expect Set.of(offered(after)).size == offered(after).size
+      if plain.dial(digits[..end]).finish() is :menu(before) {
+        expect after is :menu(ids) and ids.first_items(before.size) == before
+      }
     }
   }
 }
