@@ -1,6 +1,6 @@
 // An appointment line for an invented health system. Each argument is the digits of one call, and
 // may end with # to say that there are no more. With no arguments, it plays a few calls of its own.
-import keypad { Answer, Call, Digit, Directory, Entry, clinic, person }
+import keypad { Answer, Call, Digit, Directory, Entry, WordSearch, clinic, person }
 
 fn lakeside_health() -> List<Entry> {
   [
@@ -24,7 +24,7 @@ fn lakeside_health() -> List<Entry> {
     person("Ann", "Barr"),
     person("Ann", "Capp"),
     person("Carmen", "Cardoso"),
-    person("José", "de la Peña", [:person("José", "Peña")]),
+    person("José", "de la Peña"),
     person("Mary", "Marsh", [:person("Mary", "Martin")]),
     person("Priya", "Raman"),
     person("Siobhán", "O'Neill"),
@@ -32,10 +32,14 @@ fn lakeside_health() -> List<Entry> {
   ]
 }
 
-const sample_calls: [Str; 4] = ["22734", "266", "393#", "9526"]
+fn lakeside_directory() -> Directory {
+  keypad.pack(lakeside_health(), WordSearch { minor_words: ["center", "clinic", "de", "la"] })
+}
+
+const sample_calls: [Str; 6] = ["22734", "266", "393#", "9526", "7874", "7362"]
 
 fn main() -> u8 {
-  directory = keypad.pack(lakeside_health())
+  directory = lakeside_directory()
   given = Env.args().map(argument => "{argument}")
   for dialed in if given.is_empty() { sample_calls.map(call => "{call}") } else { given } {
     if not is_call(dialed) {

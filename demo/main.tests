@@ -2,7 +2,7 @@ import system { FakeStdout }
 
 fn transcript(dialed: Str) -> Text {
   var stdout = FakeStdout.new()
-  with Console = edit stdout { play(keypad.pack(lakeside_health()), dialed) }
+  with Console = edit stdout { play(lakeside_directory(), dialed) }
   stdout.out.utf8_lossy()
 }
 
@@ -20,4 +20,10 @@ test "a caller with a wrong digit still finds Wei Zhang" {
 test "# offers the name that was dialed in full first" {
   expect transcript("393#")
     .ends_with("#  Choose from: Eye Clinic; Eye Surgery; Eyewear Shop; Eye Emergencies\n")
+}
+
+test "a caller finds a clinic or a person by a later word, unless it's a minor one" {
+  expect transcript("7874").ends_with("4  Choose from: Eye Surgery\n")
+  expect transcript("7362").ends_with("2  Choose from: José de la Peña\n")
+  expect transcript("236837").ends_with("7  Sorry, nobody has that name.\n")  // CENTER
 }
