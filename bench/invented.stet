@@ -45,6 +45,22 @@ pub fn entries(count: Size) -> List<Entry> {
   })
 }
 
+// The same entries, but one person in three has a middle name, and one in seven a double surname.
+pub fn entries_with_longer_names(count: Size) -> List<Entry> {
+  var all = entries(count), earlier_given = "Lee", earlier_surname = "Park"
+  for id, edit entry in all {
+    :person(given, surname) = copy entry.name else continue
+    entry.name = :person(
+      if id % 3 == 0 { "{given} {earlier_given}" } else { given },
+      if id % 7 == 0 { "{surname}-{earlier_surname}" } else { surname },
+    )
+    earlier_given = given
+    earlier_surname = surname
+  }
+
+  all
+}
+
 // Returns the words that a caller spells for a name, with the surname first.
 pub fn words_of(name: Name) -> Text {
   match name {

@@ -1,5 +1,5 @@
-// Times a directory with as many entries as the argument says, or else 100,000.
-import keypad { Digit, Directory }
+// Times directories with as many entries as the argument says, or else 100,000.
+import keypad { Digit, Directory, Entry, WordSearch }
 import extra/timing
 
 import ./invented
@@ -23,9 +23,21 @@ fn main() -> u8 {
     return 2
   }
 
-  entries = invented.entries(count)
+  short = invented.entries(count)
+  measure("Short names", short, none)
+  measure("Short names, with word search", short, WordSearch {})
+
+  longer = invented.entries_with_longer_names(count)
+  measure("Longer names", longer, none)
+  measure("Longer names, with word search", longer, WordSearch {})
+  0
+}
+
+fn measure(title: Str, entries: [Entry], word_search: WordSearch?) {
+  Console.print(title)
+  count = entries.size
   start = Clock.monotonic()
-  directory = keypad.pack(entries)
+  directory = keypad.pack(entries, word_search)
   elapsed = Clock.monotonic() - start
   text_size =
     entries.sum(entry => ([entry.name] + entry.aliases).sum(name => invented.words_of(name).size))
@@ -50,6 +62,5 @@ fn main() -> u8 {
     bench.time("spelling a name", chosen, id => directory.name(id))
   })
 
-  Console.print(report.text())
-  0
+  Console.print(report.text() + "\n")
 }
