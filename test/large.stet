@@ -1,5 +1,5 @@
 // Tries the built package on a directory far larger than a health system's, and on extreme shapes.
-import keypad { Digit, Directory, Entry, clinic, person }
+import keypad { Digit, Directory, Entry, WordSearch, clinic, person }
 import random
 
 import /bench/invented
@@ -28,16 +28,33 @@ fn many_entries() {
     check(slipped is :near_misses(near) and near.has(id), "a slip in dialing entry {id}")
   }
 
-  compare_calls(directory, entries)
+  compare_calls(directory, entries, has_word_search: false)
 }
 
-// Dials every name of some entries in each order, both correctly and with a slip, and compares all
+fn many_entries_by_word() {
+  entries = invented.entries_with_longer_names(1_000_000)
+  directory = keypad.pack(entries, WordSearch { minor_words: [phone_book.minor_word] })
+  check(directory.size_in_bytes() < 50 * entries.size, "the packed size with word search")
+  for id, entry in entries {
+    check(directory.entry(id) == entry, "the spelling of entry {id}")
+  }
+
+  compare_calls(directory, entries, has_word_search: true)
+}
+
+// Dials some entries in every way, both correctly and with a slip, and compares all
 // that a call says with the phone book.
-fn compare_calls(directory: Directory, entries: [Entry]) {
-  book = PhoneBook(entries)
+fn compare_calls(directory: Directory, entries: [Entry], has_word_search: Bool) {
+  book = PhoneBook(entries, has_word_search)
   var rng = random.new(1), compared = Set<Text>()
-  for id in 0..entries.size by 199 {
-    for digits in phone_book.ways_to_dial(entries[id]) {
+
+  // Word search gives an entry more ways and longer lists, so fewer entries take as long.
+  step = if has_word_search { 1999 } else { 199 }
+  for id in 0..entries.size {
+    if id % step != 0 { continue }
+    var ways = phone_book.ways_to_dial(entries[id])
+    if has_word_search { ways.append(phone_book.ways_by_word(entries[id])) }
+    for digits in ways {
       at = rng.below(digits.size)
       slipped = "{digits[..at]}{rng.below(10)}{digits[at + 1..]}"
       compare_call(directory, book, "{digits}{rng.below(10)}", edit compared)
@@ -84,9 +101,32 @@ fn long_name() {
   check(directory.dial("266{"533".repeat(99_999)}531").answer() == :near_misses([0]), "a late slip")
 }
 
+// The clinic's ways make a tree that's as deep as it has words, and the person has 180,000 ways.
+fn many_words() {
+  numbers = List.filled_by(300, n => "{100 + n}").join(" ")
+  entries = [clinic("{"a ".repeat(4999)}z"), person(numbers, numbers)]
+  directory = keypad.pack(entries, WordSearch {})
+  check(directory.dial("{"2".repeat(4998)}92").answer() == :menu([0]), "the second of many words")
+  check(directory.dial("399250").answer() == :menu([1]), "two of many words")
+  check(directory.entry(0) == entries[0], "the spelling of many words")
+}
+
+// No digits could separate them, which takes a look at every way to find out.
+fn many_namesakes_by_word() {
+  directory = keypad.pack(List.filled(100_000, person("Mary Ann", "Lee-Park")), WordSearch {})
+  check(directory.dial("7").answer() == :menu(ids_below(100_000)), "the namesakes by word")
+  check(
+    directory.dial("1").answer() == :near_misses(ids_below(100_000)),
+    "the namesakes by word, with a slip",
+  )
+}
+
 fn main() {
   many_entries()
   many_namesakes()
   nested_names()
   long_name()
+  many_entries_by_word()
+  many_namesakes_by_word()
+  many_words()
 }

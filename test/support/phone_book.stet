@@ -4,14 +4,16 @@ import keypad { Answer, Entry, Name }
 
 import /bench/invented
 
-type Line { digits: Text, id: Int }
+type Line { digits: Text, id: Int, is_by_word: Bool = false }
 
 pub type PhoneBook { lines: List<Line> }
 
-pub fn PhoneBook.new(entries: [Entry]) -> PhoneBook {
+pub fn PhoneBook.new(entries: [Entry], has_word_search: Bool) -> PhoneBook {
   var lines = List<Line>()
   for id, entry in entries {
     for digits in ways_to_dial(entry) { lines.push(Line { digits, id }) }
+    if not has_word_search { continue }
+    for digits in ways_by_word(entry) { lines.push(Line { digits, id, is_by_word: true }) }
   }
 
   lines.sort_with((a, b) => a.digits < b.digits)
@@ -24,6 +26,29 @@ pub fn ways_to_dial(entry: Entry) -> List<Text> {
     ways.push(invented.digits_of(name))
     if name is :person(given, surname) {
       ways.push(invented.digits_of(Name.person(surname, given)))
+    }
+  }
+
+  ways
+}
+
+pub const minor_word = "Clinic"
+
+// The words of an invented name only have spaces or hyphens between them.
+pub fn ways_by_word(entry: Entry) -> List<Text> {
+  var ways = List<Text>()
+  for name in [entry.name] + entry.aliases {
+    match name {
+      :clinic(text) => for at, byte in text.bytes {
+        if byte != ' ' or text[at..].words().first() == minor_word { continue }
+        ways.push(invented.digits_of(Name.clinic(text[at..] + text[..at])))
+      }
+      :person(given, surname) => for first in given.split(' ').list() + [given[..]] {
+        for last in surname.split('-').list() + [surname[..]] {
+          if first == given and last == surname { continue }
+          ways.append(ways_to_dial(keypad.person(first, last)))
+        }
+      }
     }
   }
 
@@ -68,16 +93,11 @@ pub data Expected { match_count: Int, answer: Answer, finish: Answer }
 
 pub fn PhoneBook.expected(self, dialed: Str, menu_size: Int) -> Expected {
   readings = @readings(dialed)
-  var in_full = Set<Int>()
-  for reading in readings {
-    for line in @starting_with(reading) {
-      if line.digits != reading { break }
-      in_full.add(line.id)
-    }
-  }
+  lines = readings.flat_map(reading => {
+    @starting_with(reading).map(line => (line.is_by_word, line.digits != reading, line.id))
+  })
 
-  all = @matches(readings, "")
-  ids = all.filter(id => in_full.has(id)) + all.filter(id => not in_full.has(id))
+  ids = Set.of(lines.sorted().map(line => line.2)).keys()
   is_exact = readings.has(dialed)
   finish: Answer = if ids.is_empty() {
     :no_match
