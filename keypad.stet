@@ -14,7 +14,7 @@ import ./near
 import ./spelling { Spelling, can_be_dialed, keys_of }
 import ./tree { Place, Tree }
 import ./word_ways { ways_by_word }
-import ./words { MinorWords }
+import ./words { MinorWords, Word }
 
 // Either :clinic(name) or :person(given name, surname). A person can be dialed in either order.
 pub type Name = spelling.Name
@@ -25,10 +25,9 @@ pub type Flaw = spelling.Flaw
 // Something that a caller can ask for. `name` is the one to read out, and aliases find it too.
 pub data Entry { name: Name, aliases: List<Name> = [] }
 
-// Lets a caller start a clinic at any word, and dial one word of a person's given name or surname
-// in place of all of it. A minor word can't be used for either. Each item of `minor_words` is
-// divided into words as a name is, and has no effect if it would be refused as a name.
-pub data WordSearch { minor_words: List<Text> = [] }
+// `WordSearch { minor_words }` lets a caller start a clinic at any word, and dial one word of a
+// given name or a surname in place of all of it, unless that word is minor. By default, none is.
+pub type WordSearch = words.WordSearch
 
 spec fn Entry.names(self) -> [Name] { [@name] + @aliases }
 
@@ -65,7 +64,7 @@ spec fn ways_to_dial(names: [Name]) -> [List<Digit>] {
 
 spec fn added_ways(names: [Name], word_search: WordSearch?) -> [List<Digit>] {
   search = word_search else return []
-  names.flat_map(name => ways_by_word(name, search.minor_words))
+  names.flat_map(name => ways_by_word(name, words.minor_in(search)))
 }
 
 spec fn Entry.ways(self, word_search: WordSearch?) -> [List<Digit>] {
@@ -157,14 +156,10 @@ pub fn pack(entries: [Entry], word_search: WordSearch? = none) -> Directory fail
   claim never panics except ["deep recursion"]
   claim terminates
 
-  var builder = Builder {
-    minor_words: word_search.map(search => MinorWords(search.minor_words)),
-    word_search: proof_only(word_search),
-  }
-
+  var builder = Builder { minor_words: word_search.map(search => MinorWords(search)) }
   for id, entry in entries {
     // The builder has the names and the ways to dial of the entries so far, and no others.
-    invariant builder.has(entries[..id]) and builder.word_search == word_search
+    invariant builder.has(entries[..id]) and builder.word_search() == word_search
     invariant every done in entries[..id] { done.can_be_dialed() }
 
     builder.add_entry(id, entry, proof_only(entries[..id]))
@@ -184,13 +179,9 @@ type Builder {
   names: names.Builder = names.Builder.new(),
   spelling: Spelling = Spelling.new(),
   minor_words: MinorWords?,  // This is none if word search is off.
-  word_search: ProofOnly<WordSearch?>,
 }
-  claim if @word_search is some(search) {
-    @minor_words is some(minor) and minor.listed == search.minor_words
-  } else {
-    @minor_words is none
-  }
+
+spec fn Builder.word_search(self) -> WordSearch? { (try @minor_words).search }
 
 // Whether it has been given just these entries.
 spec fn Builder.has(self, entries: [Entry]) -> Bool {
@@ -199,7 +190,7 @@ spec fn Builder.has(self, entries: [Entry]) -> Bool {
 
 spec fn Builder.has_entry(self, id: Int, entry: Entry) -> Bool {
   @has_names(id, entry.names())
-    and @routes.book.ways_to(id, :by_word) == added_ways(entry.names(), @word_search)
+    and @routes.book.ways_to(id, :by_word) == added_ways(entry.names(), @word_search())
 }
 
 spec fn Builder.has_reached(self, entry_count: Int) -> Bool {
@@ -233,13 +224,27 @@ fn Builder.add_entry(edit self, id: Id, entry: Entry, earlier: ProofOnly<List<En
     @add(id, alias)
   }
 
-  if @minor_words is some(minor) { add_ways_by_word(edit @routes, id, entry, minor) }
+  @add_ways_by_word(id, entry)
 }
 
-fn add_ways_by_word(edit routes: tree.Builder, id: Id, entry: Entry, minor: MinorWords) {
+fn Builder.add_ways_by_word(edit self, id: Id, entry: Entry) {
+  proved require @has_reached(id + 1)
+  claim @has_reached(id + 1)
+  claim @routes.book.is_extended(old @routes.book, id, added_ways(entry.names(), @word_search()))
+
+  minor = @minor_words else return
   var ways = word_ways.of(entry.name, minor)
-  for alias in entry.aliases { ways.append(word_ways.of(alias, minor)) }
-  for keys in ways { routes.add(id, :by_word, keys) }
+  for at, alias in entry.aliases {
+    invariant ways == added_ways([entry.name] + entry.aliases[..at], @word_search())
+
+    ways.append(word_ways.of(alias, minor))
+  }
+
+  for at, keys in ways {
+    invariant @has_reached(id + 1) and @routes.book.is_extended(old @routes.book, id, ways[..at])
+
+    @routes.add(id, :by_word, keys)
+  }
 }
 
 fn Builder.add(edit self, entry: Id, name: Name) fails BadName {

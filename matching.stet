@@ -20,6 +20,15 @@ pub spec fn Book.ways_to(self, entry: Int, kind: Kind) -> [List<Digit>] {
   @ways.filter(way => way.entry == entry and way.kind == kind).map(way => way.keys)
 }
 
+// Whether the book is an earlier one, with just these ways by word added for one entry.
+pub spec fn Book.is_extended(self, earlier: Book, entry: Int, added: [List<Digit>]) -> Bool {
+  every id: Int {
+    @ways_to(id, :by_name) == earlier.ways_to(id, :by_name)
+      and @ways_to(id, :by_word)
+        == earlier.ways_to(id, :by_word) + if id == entry { added } else { [] }
+  }
+}
+
 pub type Fit = exact | one_wrong
 
 pub spec fn is_start(digits: [Digit], keys: [Digit]) -> Bool {

@@ -110,6 +110,8 @@ pub fn entries(tree: Tree, group: [Place], digits: ProofOnly<List<Digit>>) -> Li
 
   claim never panics
 
+  proof has_the_near_misses(tree, group, digits)
+  proof has_their_tiers(tree, group, digits)
   tree.entries(group)
 }
 

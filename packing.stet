@@ -59,9 +59,21 @@ pub fn Builder.pack(take self) -> (Tree, List<Int>) {
 
   Builder { keys, routes, book } = take self
   entry_count = (routes.last()?.entry() else -1) + 1
+  proof last_entry_is_highest(routes, keys, book)
   var largest_id = 0
-  for route in routes { largest_id = max(largest_id, route.stored_id(entry_count)) }
+  for at, route in routes {
+    invariant 0 <= largest_id < 1 << 50
+    invariant every done in routes[..at] { done.stored_id(entry_count) <= largest_id }
+
+    largest_id = max(largest_id, route.stored_id(entry_count))
+  }
+
   id_width = numbers.width_of(largest_id)
+  prove every number, way in book.ways {
+    stored_id_of(book, way) == routes[number].stored_id(entry_count)
+  }
+
+  prove every way in book.ways { numbers.fits(stored_id_of(book, way), id_width) }
   spec layout = Layout { book, id_width }
 
   var sorted = routes
@@ -121,10 +133,12 @@ fn Packer.pack_branch(
     and head_of(@book, head) == head
   proved require @reversed.size == layout.branch([]).size - layout.branch_end(head)
   proved require @ends.size == @book.ways.size and routes.size <= @spare.size
-  proved require every way in @book.ways { numbers.fits(way.entry, @id_width) }
+  proved require every way in @book.ways { numbers.fits(stored_id_of(@book, way), @id_width) }
+  proved require @entry_count == matching.id_limit(@book.ways)
   decreases @keys_after(depth)
   claim @spare.size == old @spare.size and @ends.size == old @ends.size
   claim @keys == old @keys and @book == old @book and @id_width == old @id_width
+  claim @entry_count == old @entry_count
   claim @reversed == old @reversed + layout.branch(head).reversed()
   claim result.from_end == @reversed.size
   claim result.count == @book.count(head, :exact)
@@ -181,6 +195,7 @@ fn Packer.pack_branch(
   proof {
     @book.separated_by_some_key(stem)
     own_group(group, @keys, @book, stem)
+    own_ids_are_stored(group, @keys, @book, stem)
     label_is_stored(group, @keys, @book, head)
     unfold layout.branch(head)
   }
@@ -207,8 +222,8 @@ fn Packer.put_node(
   proved require label_size == fields.label.size and has_label(@keys, label_at, fields.label)
   proved require children.are(fields.children, @reversed.size - fields.children.bytes.size)
   proved require count == fields.count and can_separate == fields.can_separate
-  proved require entries_of(own) == fields.own
-  proved require every route in own { numbers.fits(route.entry(), @id_width) }
+  proved require ids_of(own, @entry_count) == fields.own
+  proved require every route in own { numbers.fits(route.stored_id(@entry_count), @id_width) }
   proved require 0 <= count <= 1 << 48 and fields.children.bytes.size <= @reversed.size
   claim @reversed == old @reversed + fields.bytes(@id_width).reversed()
   claim never panics
@@ -222,7 +237,7 @@ fn Packer.put_node(
 
   spec before_ids = @reversed
   for i, route in own {
-    invariant @reversed == before_ids + numbers.row(entries_of(own[..i]), @id_width)
+    invariant @reversed == before_ids + numbers.row(ids_of(own[..i], @entry_count), @id_width)
 
     // If any of an entry's routes is by name, then its first one is.
     if is_new_entry(own, i) {

@@ -23,15 +23,45 @@ spec fn Directory.is_name_of(self, id: Int, keys: [Digit]) -> Bool {
     and (spell(keys, entry.name) or any alias in entry.aliases { spell(keys, alias) })
 }
 
+// Whether the keys dial the name in one of the ways that word search allows.
+spec fn spell_by_word(keys: [Digit], name: Name, minor: [Word]) -> Bool {
+  match name {
+    :clinic(text) => {
+      all = words.words_of(text)
+      any at in 1..all.size {
+        not minor.has(all[at]) and keys == words.keys_of_words(all[at..] + all[..at])
+      }
+    }
+    :person(given, surname) => any first in whole_or_one_word(given, minor) {
+      any last in whole_or_one_word(surname, minor) { keys == first + last or keys == last + first }
+    }
+  }
+}
+
+spec fn whole_or_one_word(text: Str, minor: [Word]) -> [List<Digit>] {
+  [keys_of(text)]
+    + words.words_of(text).filter(word => not minor.has(word)).map(word => words.keys_of_word(word))
+}
+
+spec fn Directory.is_way_to(self, id: Int, keys: [Digit]) -> Bool {
+  @is_name_of(id, keys)
+    or (@word_search is some(search)
+      and @entries.get(id) is some(entry)
+      and any name in [entry.name] + entry.aliases {
+        spell_by_word(keys, name, words.minor_in(search))
+      })
+}
+
 // How many of the digits differ from the keys, or none if there are more digits than keys.
 spec fn wrong_digits(digits: [Digit], keys: [Digit]) -> Int? {
   if digits.size > keys.size { return none }
   range_list(0, digits.size).count(at => digits.get(at) != keys.get(at))
 }
 
-// Whoever has started to spell a name is never offered a list without it, and gets it by finishing.
+// Whoever has started to spell a name, in any way that the directory allows, is never offered a
+// list without it, and gets it by finishing.
 pub proof fn a_spelled_name_is_never_lost(call: Call, id: Int, keys: [Digit]) {
-  require call.directory.is_name_of(id, keys) and call.dialed.is_prefix_of(keys)
+  require call.directory.is_way_to(id, keys) and call.dialed.is_prefix_of(keys)
   claim call.answer() is :listen or (call.answer() is :menu(ids) and ids.has(id))
   claim call.finish() is :menu(ids) and ids.has(id)
 
@@ -41,7 +71,7 @@ pub proof fn a_spelled_name_is_never_lost(call: Call, id: Int, keys: [Digit]) {
 
 // After one slip, the name is still offered, unless the digits now start some name exactly.
 pub proof fn one_slip_is_forgiven(call: Call, id: Int, keys: [Digit]) {
-  require call.directory.is_name_of(id, keys) and wrong_digits(call.dialed, keys) == 1
+  require call.directory.is_way_to(id, keys) and wrong_digits(call.dialed, keys) == 1
   claim call.match_count() > 0 or (call.finish() is :near_misses(ids) and ids.has(id))
   claim call.answer() is not :no_match
 
@@ -50,14 +80,14 @@ pub proof fn one_slip_is_forgiven(call: Call, id: Int, keys: [Digit]) {
   call.is_counted(id, keys, :one_wrong)
 }
 
-// Everyone in a menu has a name that the digits start, and a near miss is just one digit off.
+// Everyone in a menu has a way that the digits start, and a near miss is just one digit off.
 pub proof fn no_stranger_is_offered(call: Call, id: Int) {
   spec allowed = if call.finish() is :menu(_) { 0 } else { 1 }
 
   require offered(call.answer()).has(id) or offered(call.finish()).has(id)
 
   claim any keys: Digits {
-    call.directory.is_name_of(id, keys.digits) and wrong_digits(call.dialed, keys.digits) == allowed
+    call.directory.is_way_to(id, keys.digits) and wrong_digits(call.dialed, keys.digits) == allowed
   }
 
   call.has_a_name(id, call.closest_fit())
@@ -81,4 +111,18 @@ pub proof fn no_match_is_final(call: Call, later: Call) {
   claim if call.answer() is :no_match { later.answer() is :no_match }
 
   call.stays_unmatched(later)
+}
+
+// Turning word search on never loses an exact match or moves it down.
+pub proof fn word_search_only_adds_to_a_menu(plain: Call, call: Call) {
+  require plain.directory.word_search is none
+  require call.directory.entries == plain.directory.entries and call.dialed == plain.dialed
+  claim if plain.finish() is :menu(before) {
+    call.finish() is :menu(ids) and before.is_prefix_of(ids)
+  }
+
+  if plain.finish() is :menu(before) {
+    plain.still_matches(call, before[0])
+    if call.finish() is :menu(ids) { plain.list_starts_list(call, before, ids) }
+  }
 }

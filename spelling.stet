@@ -29,7 +29,7 @@ pub spec fn can_be_dialed(name: Name) -> Bool {
   }
 }
 
-spec fn has_keys(text: Str) -> Bool {
+pub spec fn has_keys(text: Str) -> Bool {
   every character in text.char_list() { letters.keys_for(character) is not none }
 }
 

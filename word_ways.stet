@@ -1,10 +1,11 @@
 // The ways to dial a name that word search adds.
+part proofs/word_ways
+
 import ./letters { Digit }
 import ./spelling { Name, keys_of }
-import ./words { MinorWords, Word, is_minor, words_of }
+import ./words { MinorWords, Word, keys_of_word, keys_of_words, minor_in, words_of }
 
-// `minor` is the host's list of minor words.
-pub spec fn ways_by_word(name: Name, minor: [Text]) -> [List<Digit>] {
+pub spec fn ways_by_word(name: Name, minor: [Word]) -> [List<Digit>] {
   match name {
     :clinic(text) => later_starts(words_of(text), minor)
     :person(given, surname) => pairs([keys_of(given)], short_forms(words_of(surname), minor))
@@ -16,9 +17,9 @@ pub spec fn ways_by_word(name: Name, minor: [Text]) -> [List<Digit>] {
 }
 
 // The keys from each later word that isn't minor, to the end and then on from the first word.
-spec fn later_starts(all: [Word], minor: [Text]) -> [List<Digit>] {
+pub spec fn later_starts(all: [Word], minor: [Word]) -> [List<Digit>] {
   range_list(1, all.size).flat_map(at => {
-    if all.get(at) is some(word) and not is_minor(word, minor) {
+    if all.get(at) is some(word) and not minor.has(word) {
       [keys_of_words(all[at..]) + keys_of_words(all[..at])]
     } else {
       []
@@ -27,24 +28,20 @@ spec fn later_starts(all: [Word], minor: [Text]) -> [List<Digit>] {
 }
 
 // The keys of each word that may be dialed in place of a longer given name or surname.
-spec fn short_forms(all: [Word], minor: [Text]) -> [List<Digit>] {
+pub spec fn short_forms(all: [Word], minor: [Word]) -> [List<Digit>] {
   if all.size <= 1 { return [] }
-  all.filter(word => not is_minor(word, minor)).map(word => keys_of_word(word))
+  all.filter(word => not minor.has(word)).map(word => keys_of_word(word))
 }
 
 // Each of the one with each of the other, in both orders.
-spec fn pairs(givens: [List<Digit>], surnames: [List<Digit>]) -> [List<Digit>] {
+pub spec fn pairs(givens: [List<Digit>], surnames: [List<Digit>]) -> [List<Digit>] {
   givens.flat_map(given => surnames.flat_map(surname => [given + surname, surname + given]))
 }
-
-spec fn keys_of_word(word: Word) -> [Digit] { word.map(byte => letters.key_for(byte)) }
-
-spec fn keys_of_words(all: [Word]) -> [Digit] { all.flat_map(word => keys_of_word(word)) }
 
 // Returns the keys of each way that's added. The whole name is dialed without word search, so it
 // isn't one of them, though two ways may happen to have the same keys.
 pub fn of(name: Name, minor: MinorWords) -> List<List<Digit>> {
-  claim result == ways_by_word(name, minor.listed)
+  claim result == ways_by_word(name, minor_in(minor.search))
 
   match name {
     :clinic(text) => of_clinic(words.split(text), minor)
@@ -52,6 +49,8 @@ pub fn of(name: Name, minor: MinorWords) -> List<List<Digit>> {
       (given_words, surname_words) = (words.split(given), words.split(surname))
       if given_words.size <= 1 and surname_words.size <= 1 { return [] }
 
+      proof words.have_every_key(given)
+      proof words.have_every_key(surname)
       short_surnames = stand_ins(surname_words, minor)
       in_both_orders([dial(given_words)], short_surnames)
         + in_both_orders(stand_ins(given_words, minor), [dial(surname_words)] + short_surnames)
@@ -60,7 +59,7 @@ pub fn of(name: Name, minor: MinorWords) -> List<List<Digit>> {
 }
 
 fn of_clinic(all: [Word], minor: MinorWords) -> List<List<Digit>> {
-  claim result == later_starts(all, minor.listed)
+  claim result == later_starts(all, minor_in(minor.search))
 
   var ways = List<List<Digit>>()
   for at in 1..all.size {
@@ -71,11 +70,17 @@ fn of_clinic(all: [Word], minor: MinorWords) -> List<List<Digit>> {
 }
 
 fn stand_ins(all: [Word], minor: MinorWords) -> List<List<Digit>> {
-  claim result == short_forms(all, minor.listed)
+  claim result == short_forms(all, minor_in(minor.search))
+
+  if all.size <= 1 { return [] }
 
   var forms = List<List<Digit>>()
   for at, word in all {
-    if all.size > 1 and not minor.has(word) { forms.push(dial(all[at..=at])) }
+    invariant forms == all[..at]
+      .filter(done => not minor_in(minor.search).has(done))
+      .map(done => keys_of_word(done))
+
+    if not minor.has(word) { forms.push(dial(all[at..=at])) }
   }
 
   forms

@@ -1,15 +1,23 @@
 // Divides a name into words, and says which of them are minor.
+part proofs/words
+
 import unicode
 
-import ./letters
-import ./spelling { Spelling, can_be_dialed }
+import ./letters { Digit }
+import ./spelling { Spelling, has_keys }
 
 // The lower-case letters and digits that are dialed for a word, such as "oneill" for O'Neill.
 pub type Word = List<PlainByte>
 pub type PlainByte = u8 where it is 'a'..='z' | '0'..='9'
 
 pub spec fn words_of(text: Str) -> [Word] {
-  text.char_list()
+  opaque
+
+  words_among(text.char_list())
+}
+
+spec fn words_among(characters: [Char]) -> [Word] {
+  characters
     .split_where(character => is_divider(character))
     .map(piece => piece.flat_map(character => plain_form(character)))
     .filter(word => not word.is_empty())
@@ -19,8 +27,8 @@ pub spec fn words_of(text: Str) -> [Word] {
 spec fn is_divider(character: Char) -> Bool {
   plain_form(character).is_empty()
     and (character.is_space()
-      or unicode.category(character) == :dash_punctuation
-      or character is '/' | '&' | '+' | ',' | '(' | ')')
+      or character is '/' | '&' | '+' | ',' | '(' | ')'
+      or unicode.category(character) == :dash_punctuation)
 }
 
 spec fn plain_form(character: Char) -> Word {
@@ -31,16 +39,28 @@ spec fn plain_form(character: Char) -> Word {
   }
 }
 
+pub spec fn keys_of_word(word: Word) -> [Digit] { word.map(byte => letters.key_for(byte)) }
+
+pub spec fn keys_of_words(all: [Word]) -> [Digit] { all.flat_map(word => keys_of_word(word)) }
+
 // Returns the words of a text. A letter with no key is left out, since `pack` refuses its name.
 pub fn split(text: Str) -> List<Word> {
   claim result == words_of(text)
 
+  proof reading_finds_words([], text.char_list())
   var words = List<Word>(), word: Word = []
   for character in text.chars {
+    invariant words + words_from(word, _rest.char_list()) == words_of(text)
+
     if character is 'a'..='z' | 'A'..='Z' {
       word.push(u8(Int(character)).lower_ascii())
     } else if character != ' ' and letters.dialed_as(character) is some(dialed) and dialed != "" {
-      for byte in dialed.bytes { word.push(byte) }
+      spec before = word
+      for at, byte in dialed.bytes {
+        invariant word == before + plain_form(character)[..at]
+
+        word.push(byte)
+      }
     } else if ends_word(character) and not word.is_empty() {
       words.push(word.take())
     }
@@ -56,28 +76,39 @@ fn ends_word(character: Char) -> Bool {
     or unicode.category(character) == :dash_punctuation
 }
 
-// Whether the word is in an item on the host's list that wouldn't be refused as a name.
-pub spec fn is_minor(word: Word, listed: [Text]) -> Bool {
-  any item in listed { can_be_dialed(:clinic(item)) and words_of(item).has(word) }
+// Each item is divided into words as a name is, and has no effect if it would be refused as a name.
+pub data WordSearch { minor_words: List<Text> = [] }
+
+pub spec fn minor_in(search: WordSearch) -> [Word] { listed_in(search.minor_words) }
+
+// The words on a host's list. An item that would be refused as a name has either a character with
+// no key, or no words at all.
+spec fn listed_in(items: [Text]) -> [Word] {
+  items.flat_map(item => if has_keys(item) { words_of(item) } else { [] })
 }
 
-pub type MinorWords { words: Set<Word>, pub readonly listed: ProofOnly<List<Text>> }
-  claim every word: Word { @words.has(word) == is_minor(word, @listed) }
+pub type MinorWords { words: Set<Word>, pub readonly search: ProofOnly<WordSearch> }
+  claim every word: Word { @words.has(word) == minor_in(@search).has(word) }
 
-pub fn MinorWords.new(listed: [Text]) -> MinorWords {
-  claim result.listed == listed
+pub fn MinorWords.new(search: WordSearch) -> MinorWords {
+  claim result.search == search
 
   var words = Set<Word>(), trial = Spelling.new()
-  for item in listed {
+  for at, item in search.minor_words {
+    invariant every word: Word {
+      words.has(word) == listed_in(search.minor_words[..at]).has(word)
+    }
+
+    proof one_more_item(search.minor_words, at)
     trial.split(:clinic(item)) catch _ { continue }
     words.extend(split(item))
   }
 
-  MinorWords { words, listed: proof_only(listed) }
+  MinorWords { words, search: proof_only(search) }
 }
 
 pub fn MinorWords.has(self, word: Word) -> Bool {
-  claim result == is_minor(word, @listed)
+  claim result == minor_in(@search).has(word)
 
   @words.has(word)
 }

@@ -28,8 +28,8 @@ test "white space, dashes and six other characters divide words, and nothing els
   }
 }
 
-fn minor_ones(text: Str, listed: [Text]) -> Text {
-  minor = MinorWords(listed)
+fn minor_ones(text: Str, minor_words: [Text]) -> Text {
+  minor = MinorWords(WordSearch { minor_words })
   split(text).filter(word => minor.has(word)).map(word => text_of(word)).join(" ")
 }
 

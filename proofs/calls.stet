@@ -15,6 +15,14 @@ proof fn Directory.finds_matches(self, digits: [Digit], fit: Fit) {
   }
 }
 
+proof fn Directory.tiers_agree(self, digits: [Digit], fit: Fit) {
+  claim every id, entry in @entries {
+    @tree.book.tier(digits, id, fit) == entry.tier(digits, fit, @word_search)
+  } by {
+    @tree.book.finds_by_ways(digits, id, fit)
+  }
+}
+
 proof fn Directory.counts_agree(self, digits: [Digit], fit: Fit) {
   claim @count(digits, fit) == @tree.book.count(digits, fit)
   claim (@count(digits, fit) > 0) == @tree.book.has_match(digits, fit)
@@ -75,15 +83,57 @@ proof fn Call.offer_is_list(self, ids: [Int], fit: Fit) {
   claim @is_list(ids, fit)
 
   @directory.finds_matches(@dialed, fit)
+  @directory.tiers_agree(@dialed, fit)
   @directory.counts_agree(@dialed, fit)
   @directory.tree.book.offer_has_count(ids, @dialed, fit)
 }
 
 proof fn Directory.names_are_ways(self, id: Int, keys: [Digit]) {
   require 0 <= id < @entries.size
-  claim @is_name_of(id, keys) == ways_to_dial(@entries[id].names()).has(keys)
+  claim @is_way_to(id, keys) == @entries[id].ways(@word_search).has(keys)
 
   ways_spell_names(@entries[id].names(), keys)
+  if @word_search is some(search) { added_ways_spell_names(@entries[id].names(), keys, search) }
+}
+
+proof fn added_ways_spell_names(all: [Name], keys: [Digit], search: WordSearch) {
+  claim (added_ways(all, search).has(keys) or any name in all { spell(keys, name) })
+    == any name in all {
+      spell(keys, name) or spell_by_word(keys, name, words.minor_in(search))
+    }
+
+  if all.last() is some(last) {
+    added_ways_spell_names(all[..all.size - 1], keys, search)
+    prove added_ways(all, search)
+      == added_ways(all[..all.size - 1], search) + ways_by_word(last, words.minor_in(search))
+    ways_by_word_spell_name(last, keys, words.minor_in(search))
+  }
+}
+
+proof fn ways_by_word_spell_name(name: Name, keys: [Digit], minor: [Word]) {
+  claim spell(keys, name) or ways_by_word(name, minor).has(keys) == spell_by_word(keys, name, minor)
+
+  match name {
+    :clinic(text) => word_ways.later_starts_are(words.words_of(text), minor, keys)
+    :person(given, surname) => {
+      givens = word_ways.short_forms(words.words_of(given), minor)
+      surnames = word_ways.short_forms(words.words_of(surname), minor)
+      forms_agree(given, minor)
+      forms_agree(surname, minor)
+      word_ways.pairs_are([keys_of(given)], surnames, keys)
+      word_ways.pairs_are(givens, [keys_of(surname)] + surnames, keys)
+    }
+  }
+}
+
+// A name's only word is the whole of it, so it doesn't need to be a short form.
+proof fn forms_agree(text: Str, minor: [Word]) {
+  spec forms = [keys_of(text)] + word_ways.short_forms(words.words_of(text), minor)
+
+  claim whole_or_one_word(text, minor) == forms
+    or whole_or_one_word(text, minor) == forms + [keys_of(text)]
+
+  words.have_every_key(text)
 }
 
 proof fn ways_spell_names(all: [Name], keys: [Digit]) {
@@ -114,7 +164,7 @@ proof fn none_or_one(limit: Int, is_wrong: fn(Int) -> Bool) {
 }
 
 proof fn Call.is_counted(self, id: Int, keys: [Digit], fit: Fit) {
-  require @directory.entries.get(id) is some(entry) and ways_to_dial(entry.names()).has(keys)
+  require @directory.entries.get(id) is some(entry) and entry.ways(@directory.word_search).has(keys)
   require fits(@dialed, keys, fit)
   claim @directory.entries[id].matches(@dialed, fit, @directory.word_search) and @count(fit) > 0
 }
@@ -123,11 +173,11 @@ proof fn Call.has_a_name(self, id: Int, fit: Fit) {
   require @directory.entries.get(id) is some(entry)
     and entry.matches(@dialed, fit, @directory.word_search)
   claim any keys: Digits {
-    @directory.is_name_of(id, keys.digits)
+    @directory.is_way_to(id, keys.digits)
       and wrong_digits(@dialed, keys.digits) == Int(fit == :one_wrong)
   }
 
-  if ways_to_dial(@directory.entries[id].names()).first_where(way => fits(@dialed, way, fit))
+  if @directory.entries[id].ways(@directory.word_search).first_where(way => fits(@dialed, way, fit))
       is some(digits) {
     keys = Digits { digits }
     @directory.names_are_ways(id, keys.digits)
@@ -150,4 +200,28 @@ proof fn Call.stays_unmatched(self, later: Call) {
     later.agrees_with_book(fit)
     @directory.tree.book.no_match_is_final(@dialed, more, fit)
   }
+}
+
+proof fn Call.still_matches(self, other: Call, id: Int) {
+  require other.directory.entries == @directory.entries and other.dialed == @dialed
+  require @directory.entries.get(id) is some(entry) and entry.matches(@dialed, :exact, none)
+  claim other.count(:exact) > 0
+
+  prove other.directory.entries[id].matches(@dialed, :exact, other.directory.word_search)
+}
+
+proof fn Call.list_starts_list(self, other: Call, ids: [Int], longer: [Int]) {
+  require @directory.word_search is none
+  require other.directory.entries == @directory.entries and other.dialed == @dialed
+  require @is_list(ids, :exact) and other.is_list(longer, :exact)
+  claim ids.is_prefix_of(longer)
+
+  entries = @directory.entries
+  search = other.directory.word_search
+  matching.lower_tiers_come_first(
+    ids,
+    longer,
+    id => entries.get(id)?.tier(@dialed, :exact, search) else 3,
+    ids.size,
+  )
 }

@@ -13,7 +13,7 @@ spec fn Layout.is_in(self, bytes: [u8]) -> Bool {
   appears_at(bytes, @branch([]), 0)
     and @branch([]).size + numbers.padding == bytes.size
     and bytes.size <= 1 << 48
-    and every way in @book.ways { numbers.fits(way.entry, @id_width) }
+    and every way in @book.ways { numbers.fits(stored_id_of(@book, way), @id_width) }
 }
 
 spec fn stem_of(book: Book, keys: [Digit]) -> [Digit] {
@@ -38,6 +38,27 @@ spec fn own_ids(book: Book, stem: [Digit]) -> [Int] {
   opaque
 
   range_list(0, matching.id_limit(book.ways)).filter(entry => book.completes(stem, entry, :exact))
+}
+
+spec fn stored_id_of(book: Book, way: Way) -> Int {
+  if way.kind == :by_word { matching.id_limit(book.ways) + way.entry } else { way.entry }
+}
+
+// What's stored for one of a node's own entries.
+spec fn stored_id_at(book: Book, stem: [Digit], entry: Int) -> Int {
+  if book.completes_name(stem, entry, :exact) {
+    entry
+  } else {
+    matching.id_limit(book.ways) + entry
+  }
+}
+
+spec fn stored_ids(book: Book, stem: [Digit]) -> [Int] {
+  opaque
+
+  claim result.size == own_ids(book, stem).size
+
+  own_ids(book, stem).map(entry => stored_id_at(book, stem, entry))
 }
 
 // The children of a node from some key up. `from_ends` has where each starts, as a distance from
@@ -89,7 +110,7 @@ spec fn fields_of(book: Book, head: [Digit], children: Siblings) -> Fields {
     children,
     count: book.count(stem, :exact),
     can_separate: book.can_separate(stem, :exact),
-    own: own_ids(book, stem),
+    own: stored_ids(book, stem),
   }
 }
 

@@ -66,6 +66,12 @@ pub proof fn ascending_is_filter(ids: [Int], limit: Int, is_wanted: fn(Int) -> B
   }
 }
 
+pub proof fn id_limit_is_reached(ways: [Way]) {
+  claim id_limit(ways) == 0 or any way in ways { way.entry + 1 == id_limit(ways) }
+
+  if ways.size > 0 { id_limit_is_reached(ways[..ways.size - 1]) }
+}
+
 pub proof fn fewer_pass(limit: Int, strict: fn(Int) -> Bool, loose: fn(Int) -> Bool) {
   require every id in 0..limit {
     if strict(id) { loose(id) }
@@ -174,5 +180,30 @@ pub proof fn Book.any_digits_would_do(self, digits: [Digit], count: Int, fit: Fi
 proof fn Book.these_digits_do(self, digits: [Digit], these: Digits, count: Int, fit: Fit) {
   claim if @has_fewer(digits + these.digits, count, fit) {
     any more: Digits { @has_fewer(digits + more.digits, count, fit) }
+  }
+}
+
+pub spec fn is_in_order(ids: [Int], tier: fn(Int) -> Int) -> Bool {
+  every j in 0..ids.size {
+    every i in 0..j {
+      if tier(ids[i]) == tier(ids[j]) { ids[i] < ids[j] } else { tier(ids[i]) < tier(ids[j]) }
+    }
+  }
+}
+
+// If one list has just the first two tiers of another, they agree on its first `count` ids.
+pub proof fn lower_tiers_come_first(ids: [Int], longer: [Int], tier: fn(Int) -> Int, count: Int) {
+  require is_in_order(ids, tier) and is_in_order(longer, tier) and 0 <= count <= ids.size
+  require every id in ids { tier(id) < 2 and longer.has(id) }
+  require every id in longer { tier(id) >= 2 or ids.has(id) }
+  decreases count
+  claim count <= longer.size and every i in 0..count { ids[i] == longer[i] }
+
+  if count > 0 {
+    lower_tiers_come_first(ids, longer, tier, count - 1)
+    prove longer.has(ids[count - 1])
+    prove count <= longer.size and tier(longer[count - 1]) < 2
+    prove ids.has(longer[count - 1])
+    prove ids[count - 1] == longer[count - 1]
   }
 }

@@ -53,6 +53,22 @@ pub proof fn has_the_near_misses(tree: Tree, group: [Place], digits: [Digit]) {
   claim tree.book.has_match(digits, :one_wrong) == (group.size > 0)
 }
 
+proof fn has_their_tiers(tree: Tree, group: [Place], digits: [Digit]) {
+  require are_near(tree, group, digits)
+  claim every id: Int {
+    tree.tier(group, id) == tree.book.tier(digits, id, :one_wrong)
+  }
+
+  has_the_near_misses(tree, group, digits)
+  prove every id: Int {
+    tree.name_is_under(group, id) == tree.book.finds_by_name(digits, id, :one_wrong)
+  }
+
+  prove every id: Int {
+    tree.name_ends_at(group, id) == tree.book.completes_name(digits, id, :one_wrong)
+  }
+}
+
 proof fn leads_on(tree: Tree, group: [Place], digits: [Digit], key: Digit) {
   require are_near(tree, group, digits)
   claim tree.book.has_match(digits + [key], :one_wrong)

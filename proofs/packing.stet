@@ -142,6 +142,42 @@ spec fn entries_of(routes: [Route]) -> [Int] {
   entries_of(before) + if before.last()?.entry() == last.entry() { [] } else { [last.entry()] }
 }
 
+// What's stored for each of those entries, which goes by its first route.
+spec fn ids_of(routes: [Route], entry_count: Size) -> [Int] {
+  claim result.size == entries_of(routes).size
+
+  last = routes.last() else return []
+  before = routes[..routes.size - 1]
+  ids_of(before, entry_count)
+    + if before.last()?.entry() == last.entry() { [] } else { [last.stored_id(entry_count)] }
+}
+
+spec fn has_route_by_name(routes: [Route], entry: Int) -> Bool {
+  any route in routes { route.target == entry * 2 }
+}
+
+proof fn first_route_decides(routes: [Route], entry_count: Size) {
+  require is_by_entry(routes)
+  claim every i, entry in entries_of(routes) {
+    ids_of(routes, entry_count)[i]
+      == if has_route_by_name(routes, entry) { entry } else { entry_count + entry }
+  }
+
+  if routes.size > 0 {
+    first_route_decides(routes[..routes.size - 1], entry_count)
+    entries_are_listed_once(routes[..routes.size - 1])
+  }
+}
+
+proof fn last_entry_is_highest(routes: [Route], keys: [u8], book: Book) {
+  require routes.size == book.ways.size and is_by_entry(routes)
+  require every number, route in routes { route.number == number and is_stored(route, keys, book) }
+  claim matching.id_limit(book.ways) == (routes.last()?.entry() else -1) + 1
+
+  matching.id_limit_is_reached(book.ways)
+  prove every number, way in book.ways { way.entry == routes[number].entry() }
+}
+
 proof fn entries_are_listed_once(routes: [Route]) {
   require is_by_entry(routes)
   claim is_ascending(entries_of(routes))
@@ -215,6 +251,29 @@ proof fn own_group(routes: [Route], keys: [u8], book: Book, stem: [Digit]) {
     matching.id_limit(book.ways),
     entry => book.completes(stem, entry, :exact),
   )
+}
+
+proof fn own_ids_are_stored(routes: [Route], keys: [u8], book: Book, stem: [Digit]) {
+  spec own = with_key(routes, keys, stem.size, end_of_route)
+  spec limit = matching.id_limit(book.ways)
+
+  require is_group(routes, keys, book, stem)
+
+  claim ids_of(own, limit) == stored_ids(book, stem)
+  claim every route in own {
+    book.ways.get(route.number) is some(way) and route.stored_id(limit) == stored_id_of(book, way)
+  }
+
+  own_group(routes, keys, book, stem)
+  unfold is_group(routes, keys, book, stem)
+  sorting_keeps_order(routes, keys, stem.size, end_of_route)
+  prove every route in own { is_stored(route, keys, book) }
+  prove every entry in entries_of(own) {
+    has_route_by_name(own, entry) == book.completes_name(stem, entry, :exact)
+  }
+
+  first_route_decides(own, limit)
+  unfold stored_ids(book, stem)
 }
 
 // A label goes on for as long as all the routes have the same key.

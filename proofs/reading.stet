@@ -239,6 +239,14 @@ proof fn own_ids_are_completed(book: Book, stem: [Digit]) {
   }
 }
 
+proof fn Layout.stored_ids_fit(self, stem: [Digit]) {
+  require every way in @book.ways { numbers.fits(stored_id_of(@book, way), @id_width) }
+  claim every id in stored_ids(@book, stem) { numbers.fits(id, @id_width) }
+
+  own_ids_are_completed(@book, stem)
+  unfold stored_ids(@book, stem)
+}
+
 proof fn Layout.node_is_there(self, bytes: [u8], keys: [Digit]) {
   spec fields = @fields(keys)
 
@@ -250,6 +258,7 @@ proof fn Layout.node_is_there(self, bytes: [u8], keys: [Digit]) {
   @branch_is_there(bytes, keys)
   @from_head(keys)
   own_ids_are_completed(@book, stem_of(@book, keys))
+  @stored_ids_fit(stem_of(@book, keys))
 
   fields_read_back(bytes, @node_at(keys), fields, @id_width)
   if fields.is_tip() { @without_children(stem_of(@book, keys)) }
@@ -356,7 +365,8 @@ proof fn Tree.ids_are_there(self, node: Node) {
 
   claim node.own_count == own.size and 0 <= node.ids_at <= @bytes.size
   claim every i, id in own {
-    numbers.fixed_at(@bytes, node.ids_at + i * @id_width, @id_width) == id
+    numbers.fixed_at(@bytes, node.ids_at + i * @id_width, @id_width)
+      == stored_id_at(@book, node.stem, id)
   }
 
   @layout().from_head(node.stem)

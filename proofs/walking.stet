@@ -93,6 +93,30 @@ proof fn children_have_the_rest(book: Book, stem: [Digit], key: Int, rest: [List
   if key < 10 { children_have_the_rest(book, stem, key + 1, rest, id) }
 }
 
+proof fn children_have_the_other_names(
+  book: Book,
+  stem: [Digit],
+  key: Int,
+  rest: [List<Digit>],
+  id: Int,
+) {
+  spec all = with_children(book, stem, key, rest)
+
+  require 0 <= key <= 10
+  decreases 10 - key
+
+  claim name_is_in_any(book, all, id)
+    == (name_is_in_any(book, rest, id) or any way in book.ways {
+      way.entry == id
+        and way.kind == :by_name
+        and is_start(stem, way.keys)
+        and way.keys.size > stem.size
+        and way.keys[stem.size] >= key
+    })
+
+  if key < 10 { children_have_the_other_names(book, stem, key + 1, rest, id) }
+}
+
 // Once a node has been read, its children take its place among the branches that are left.
 proof fn Layout.next_in_order(self, branches: [List<Digit>], at: Int) {
   spec stem = stem_of(@book, branches[0])
@@ -107,6 +131,13 @@ proof fn Layout.next_in_order(self, branches: [List<Digit>], at: Int) {
       == (@book.completes(stem, id, :exact) or is_in_any(@book, left, id))
   } by {
     children_have_the_rest(@book, stem, 0, branches[1..], id)
+  }
+
+  claim every id: Int {
+    name_is_in_any(@book, branches, id)
+      == (@book.completes_name(stem, id, :exact) or name_is_in_any(@book, left, id))
+  } by {
+    children_have_the_other_names(@book, stem, 0, branches[1..], id)
   }
 
   @to_stem(branches[0])
