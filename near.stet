@@ -49,7 +49,6 @@ inline fn add_slips(tree: Tree, exact: Place, digits: [Digit], at: Int, edit fou
 
     decreases others
 
-    proof lowest_key(others)
     other = Digit(others.trailing_zeros())
     spec changed = digits[..at] + [other] + digits[at + 1..]
     prove slips_at(digits, changed, at)
@@ -110,7 +109,6 @@ pub fn entries(tree: Tree, group: [Place], digits: ProofOnly<List<Digit>>) -> Li
 
   claim never panics
 
-  proof has_the_near_misses(tree, group, digits)
   proof has_their_tiers(tree, group, digits)
   tree.entries(group)
 }

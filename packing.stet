@@ -175,7 +175,6 @@ fn Packer.pack_branch(
       layout.to_child(stem, Digit(key))
     }
 
-    spec ends = @ends
     if starts[key] == starts[key + 1] { continue }
 
     child = @pack_branch(
@@ -183,7 +182,6 @@ fn Packer.pack_branch(
       fork + 1,
       proof_only(stem + [Digit(key)]),
     )
-    proof layout.ends_of_child(old @ends, ends, @ends, stem, Digit(key))
     children.from_ends[children.keys.count_ones()] = child.from_end
     children.keys |= u16(1) << key
 

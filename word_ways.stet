@@ -50,7 +50,6 @@ pub fn of(name: Name, minor: MinorWords) -> List<List<Digit>> {
       if given_words.size <= 1 and surname_words.size <= 1 { return [] }
 
       proof words.have_every_key(given)
-      proof words.have_every_key(surname)
       short_surnames = stand_ins(surname_words, minor)
       in_both_orders([dial(given_words)], short_surnames)
         + in_both_orders(stand_ins(given_words, minor), [dial(surname_words)] + short_surnames)

@@ -104,8 +104,6 @@ proof fn added_ways_spell_names(all: [Name], keys: [Digit], search: WordSearch) 
 
   if all.last() is some(last) {
     added_ways_spell_names(all[..all.size - 1], keys, search)
-    prove added_ways(all, search)
-      == added_ways(all[..all.size - 1], search) + ways_by_word(last, words.minor_in(search))
     ways_by_word_spell_name(last, keys, words.minor_in(search))
   }
 }

@@ -138,7 +138,6 @@ pub proof fn Book.key_by_key(self, digits: [Digit], count: Int, fit: Fit) {
     if @can_leave_fewer(digits + [Digit(key)], count, fit) { @can_leave_fewer(digits, count, fit) }
   }
 
-  @leaves_fewer(digits, Digits { digits: [] }, count, fit)
   @any_digits_would_do(digits, count, fit)
 }
 
@@ -199,11 +198,5 @@ pub proof fn lower_tiers_come_first(ids: [Int], longer: [Int], tier: fn(Int) -> 
   decreases count
   claim count <= longer.size and every i in 0..count { ids[i] == longer[i] }
 
-  if count > 0 {
-    lower_tiers_come_first(ids, longer, tier, count - 1)
-    prove longer.has(ids[count - 1])
-    prove count <= longer.size and tier(longer[count - 1]) < 2
-    prove ids.has(longer[count - 1])
-    prove ids[count - 1] == longer[count - 1]
-  }
+  if count > 0 { lower_tiers_come_first(ids, longer, tier, count - 1) }
 }

@@ -58,15 +58,6 @@ proof fn has_their_tiers(tree: Tree, group: [Place], digits: [Digit]) {
   claim every id: Int {
     tree.tier(group, id) == tree.book.tier(digits, id, :one_wrong)
   }
-
-  has_the_near_misses(tree, group, digits)
-  prove every id: Int {
-    tree.name_is_under(group, id) == tree.book.finds_by_name(digits, id, :one_wrong)
-  }
-
-  prove every id: Int {
-    tree.name_ends_at(group, id) == tree.book.completes_name(digits, id, :one_wrong)
-  }
 }
 
 proof fn leads_on(tree: Tree, group: [Place], digits: [Digit], key: Digit) {
@@ -166,8 +157,6 @@ proof fn narrows_at_an_end(tree: Tree, group: [Place], digits: [Digit], keys: u1
   book.key_by_key(digits, count, :one_wrong)
   prove every key in 0..10 {
     if book.can_leave_fewer(digits + [Digit(key)], count, :one_wrong) { has_key(keys, key) }
-  } by {
-    book.key_by_key(digits + [Digit(key)], count, :one_wrong)
   }
 
   if keys != 0 {
@@ -188,14 +177,6 @@ spec fn are_next_keys(book: Book, digits: [Digit], keys: u16) -> Bool {
 spec fn all_lead_on(book: Book, digits: [Digit], keys: u16) -> Bool {
   0 < keys < 1 << 10 and every key in 0..10 {
     if has_key(keys, key) { book.has_match(digits + [Digit(key)], :one_wrong) }
-  }
-}
-
-proof fn lowest_key(keys: u16) {
-  require 0 < keys < 1 << 10
-  claim has_key(keys, keys.trailing_zeros()) and keys & (keys - 1) < keys
-  claim every key in 0..10 {
-    has_key(keys & (keys - 1), key) == (has_key(keys, key) and key != keys.trailing_zeros())
   }
 }
 

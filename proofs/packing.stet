@@ -175,7 +175,6 @@ proof fn last_entry_is_highest(routes: [Route], keys: [u8], book: Book) {
   claim matching.id_limit(book.ways) == (routes.last()?.entry() else -1) + 1
 
   matching.id_limit_is_reached(book.ways)
-  prove every number, way in book.ways { way.entry == routes[number].entry() }
 }
 
 proof fn entries_are_listed_once(routes: [Route]) {
@@ -265,15 +264,12 @@ proof fn own_ids_are_stored(routes: [Route], keys: [u8], book: Book, stem: [Digi
   }
 
   own_group(routes, keys, book, stem)
-  unfold is_group(routes, keys, book, stem)
   sorting_keeps_order(routes, keys, stem.size, end_of_route)
-  prove every route in own { is_stored(route, keys, book) }
   prove every entry in entries_of(own) {
     has_route_by_name(own, entry) == book.completes_name(stem, entry, :exact)
   }
 
   first_route_decides(own, limit)
-  unfold stored_ids(book, stem)
 }
 
 // A label goes on for as long as all the routes have the same key.
@@ -337,24 +333,6 @@ spec fn Layout.has_ends_from(self, ends: [Int], before: [Int], stem: [Digit], ke
       ends.get(number) == before.get(number)
     }
   }
-}
-
-proof fn Layout.ends_of_child(
-  self,
-  first: [Int],
-  before: [Int],
-  ends: [Int],
-  stem: [Digit],
-  key: Digit,
-) {
-  require @has_ends_from(before, first, stem, key + 1)
-  require if @book.has_match(stem + [key], :exact) {
-    @has_ends(ends, before, stem + [key])
-  } else {
-    ends == before
-  }
-
-  claim @has_ends_from(ends, first, stem, key)
 }
 
 proof fn Layout.ends_of_node(self, first: [Int], before: [Int], ends: [Int], head: [Digit]) {

@@ -242,9 +242,6 @@ proof fn own_ids_are_completed(book: Book, stem: [Digit]) {
 proof fn Layout.stored_ids_fit(self, stem: [Digit]) {
   require every way in @book.ways { numbers.fits(stored_id_of(@book, way), @id_width) }
   claim every id in stored_ids(@book, stem) { numbers.fits(id, @id_width) }
-
-  own_ids_are_completed(@book, stem)
-  unfold stored_ids(@book, stem)
 }
 
 proof fn Layout.node_is_there(self, bytes: [u8], keys: [Digit]) {
@@ -257,7 +254,6 @@ proof fn Layout.node_is_there(self, bytes: [u8], keys: [Digit]) {
 
   @branch_is_there(bytes, keys)
   @from_head(keys)
-  own_ids_are_completed(@book, stem_of(@book, keys))
   @stored_ids_fit(stem_of(@book, keys))
 
   fields_read_back(bytes, @node_at(keys), fields, @id_width)
@@ -314,7 +310,6 @@ proof fn Tree.node_agrees(self, node: Node, keys: [Digit]) {
   @layout().from_head(keys)
   @layout().branch_is_there(@bytes, keys)
   @layout().node_then_children(keys)
-  unfold @is_read(node)
 }
 
 proof fn Tree.label_is_there(self, node: Node, index: Int) {

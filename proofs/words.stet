@@ -66,6 +66,4 @@ proof fn one_more_item(items: [Text], at: Int) {
       + if has_keys(item) and spelling.keys_of(item).size > 0 { words_of(item) } else { [] }
 
   have_every_key(item)
-  prove every word in words_of(item) { word.size > 0 } by { unfold words_of(item) }
-  prove words_of(item).is_empty() or keys_of_words(words_of(item)).size > 0
 }
