@@ -31,7 +31,7 @@ pub fn Builder.new() -> Builder { Builder {} }
 
 // Adds the route that dials `first` and then `second`, and returns its number. Entries have to come
 // in ascending order, and each entry's routes by name before its routes by word.
-pub fn Builder.add(
+pub inline fn Builder.add(
   edit self,
   entry: Id,
   kind: Kind,

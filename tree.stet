@@ -186,7 +186,7 @@ fn in_menu_order(take ending: Found, take all: Found) -> List<Int> {
 }
 
 // Returns `all`, with those that are in `first` moved to the front.
-fn starting_with(take first: List<Int>, take all: List<Int>) -> List<Int> {
+inline fn starting_with(take first: List<Int>, take all: List<Int>) -> List<Int> {
   proved require is_ascending(all) and every id in first { all.has(id) }
   claim is_listed(result, id => all.has(id), id => if first.has(id) { 0 } else { 1 })
   claim never panics
@@ -306,7 +306,7 @@ inline fn Tree.child_over(self, node: Node, target: Int, key: ProofOnly<Digit>) 
   (Digit(later.trailing_zeros()), rank)
 }
 
-fn Tree.add_own(self, node: Node, edit entries: Found) {
+inline fn Tree.add_own(self, node: Node, edit entries: Found) {
   proved require @is_node(node)
   claim every id: Int {
     entries.has(id) == ((old entries).has(id) or @book.completes(node.stem, id, :exact))
