@@ -34,6 +34,7 @@ Did you mean Cardiology or Ann Carr?
 | Call | What it does |
 |-|-|
 | `pack(entries)` | Makes a directory, or fails with the first entry that has a name which can't be dialed. An entry's id is its position in the list. |
+| `pack(entries, WordSearch { minor_words })` | Does the same, with word search on. |
 | `directory.start_call(menu_size)` | Starts a call. A menu holds five entries unless you say otherwise. |
 | `directory.dial("227", menu_size)` | Starts a call that has pressed those digits. A call borrows its directory, so a server can keep just the digits between requests, and use this. |
 | `call.press(digit)` | Takes a digit and returns the answer. `call.answer()` returns it without a press. |
@@ -43,9 +44,46 @@ Did you mean Cardiology or Ann Carr?
 
 `pack` refuses a name with � (U+FFFD), which a wrong encoding leaves in place of a letter, just as it does one with a letter that has no key, such as 王. Both fail with `:no_key_for` and that character. **Other damage isn't noticed:** "Pe?a" and "PeÃ±a" can't be told from names that are meant, so they're packed as they're written.
 
-Callers skip spaces, punctuation and symbols, and dial a digit in a name as itself. A list starts with the names that were dialed in full, and is otherwise in the directory's order. It's longer than a menu if no digit could separate its entries, or if it comes from `finish`, so be ready to read it in pages. Near misses wait for a short list just as exact matches do.
+Callers skip spaces, punctuation and symbols, and dial a digit in a name as itself. Without word search, a list starts with the names that were dialed in full, and is otherwise in the directory's order. It's longer than a menu if no digit could separate its entries, or if it comes from `finish`, so be ready to read it in pages. Near misses wait for a short list just as exact matches do.
 
-demo/main.stet is an appointment line for an invented health system. Build it with `stet build demo/main.stet -o tmp/demo`, and run `tmp/demo` for some sample calls, or `tmp/demo 9526 '393#'` for your own.
+demo/main.stet is an appointment line for an invented health system, with word search on. Build it with `stet build demo/main.stet -o tmp/demo`, and run `tmp/demo` for some sample calls, or `tmp/demo 9526 '393#'` for your own.
+
+## Word search
+Word search lets callers find an entry by the words that they know. It's off unless you give `pack` a `WordSearch`. Write `keypad.WordSearch {}` if you have no minor words.
+
+```stet
+import clinic/keypad
+
+fn main() {
+  entries = [
+    keypad.clinic("Lakeside Cardiology"),
+    keypad.clinic("Cardiology Clinic"),
+    keypad.person("María Elena", "García-López"),
+  ]
+
+  directory = keypad.pack(entries, keypad.WordSearch { minor_words: ["of", "clinic", "de"] })
+  for digits in ["2273", "22734656495", "42724262742"] {  // CARD, CARDIOLOGYL and GARCIAMARIA
+    if directory.dial(digits).answer() is :menu(ids) {
+      Console.print(ids.map(id => directory.name(id)).join(" or "))
+    }
+  }
+}
+```
+```text
+Cardiology Clinic or Lakeside Cardiology
+Lakeside Cardiology
+María Elena García-López
+```
+
+Each name and alias is still dialed as before, and gains more ways of its own.
+
+- **Words** are divided by white space, by hyphens and dashes, and by / & + , ( ). So O'Neill and E.N.T. are one word each.
+- **A clinic** can be dialed from any word to its end, and then on through the words before. "North Heart Center" is also HEARTCENTERNORTH and CENTERNORTHHEART.
+- **A person** can be dialed by the whole given name or one of its words, with the whole surname or one of its words, in either order.
+- **A minor word** can't start a clinic unless it comes first, or stand in for a longer given name or surname. It's still dialed wherever else it falls. Words are compared by their plain letters and digits, so case, accents and punctuation don't matter. An item such as "de la" gives two minor words, and **one that would be refused as a name is ignored.**
+- **A list** first has the entries that match without word search, in the same order. Then come those with a new way dialed to its end, and then the rest, each in the directory's order. Near misses are ordered alike.
+
+A new way counts like any other for matches, menus and near misses. So a caller may need more digits before a menu is due, and gets a match by word where there would have been only near misses.
 
 ## Size and speed
 A name's keys are stored only as its path in the tree, at four bits a key, and two more bits a letter say which letter was meant. Capitals, spaces and accents are in a pattern that names share. tree.stet, names.stet and spelling.stet describe the formats. These figures are from bench/main.stet, on one core:
@@ -57,27 +95,40 @@ A name's keys are stored only as its path in the tree, at four bits a key, and t
 
 That size covers the spellings and the index of both name orders, and is about twice the names' plain text.
 
-## What's proved
-These hold for any entries that are packed, any digits that are dialed and any menu size. The proofs go through the packed bytes, and take none of the tree's counts or flags on trust.
+Word search stores its ways in the same tree, and `directory.size_in_bytes()` includes them. What it costs depends on how many names have several words. In the directories above only the clinics do, which are one entry in 20, and it adds 3 to 4% to the size. In these, one person in three also has a middle name, and one in seven a double surname. There are no minor words.
 
-- **Matches.** An entry matches just when the digits start its name or an alias, with a person's surname first or last. Whoever spells a name never gets a list without it, and `finish` always offers it.
+| Entries | Word search | Packed size | Packing | A whole call | With its fourth digit wrong | Recovering a name |
+|-:|-|-:|-:|-:|-:|-:|
+| 100,000 | off | 3.2 MB | 55 ms | 0.3 µs | 3.3 µs | 0.4 µs |
+| 100,000 | on | 4.8 MB | 145 ms | 0.4 µs | 4.4 µs | 0.5 µs |
+| 1,000,000 | off | 30 MB | 0.8 s | 0.6 µs | 5.2 µs | 1.0 µs |
+| 1,000,000 | on | 43 MB | 1.6 s | 0.7 µs | 6.4 µs | 1.1 µs |
+
+Each way is stored to its end, so a name's cost grows with the square of its number of words. One clinic of 10,000 one-letter words can take 25 MB and over a second to pack.
+
+## What's proved
+These hold for any entries that are packed, any digits that are dialed and any menu size, with word search off, or on with any minor words. The proofs go through the packed bytes, and take none of the tree's counts or flags on trust.
+
+- **Matches.** An entry matches just when the digits start its name or an alias, with a person's surname first or last, or if word search is on, one of the ways that it adds. Whoever dials an entry in any of those ways never gets a list without it, and `finish` always offers it.
 - **Each entry counts once.** `match_count` is the number of entries that match. A menu has all of those and no others. No list is empty or has a repeat, and each is in the order given above.
 - **Menus.** `press` and `answer` give a menu exactly when something matches, and the matches either fit in one or couldn't be separated by more digits. `finish` never says to keep listening.
 - **Near misses** are offered only when nothing matches, and are just the entries that would match if one digit were different. They wait for a short list by the rule for menus. A caller gets `:no_match` exactly when there are none of those either, and no later digit changes that.
+- **Word search** adds just the ways given above, and dividing a name into words loses none of its keys. It never loses an exact match or moves it down: if `finish` gives a menu without it, then with it the same digits give a menu that starts with that very list.
 - **Spellings.** `entry` and `name` give back every name as it was written.
 - **Refusals.** `pack` fails exactly when a name has �, a letter with no key, or nothing to dial, and it names the first such entry, with a reason that's true of it. No directory is packed with � in any name or alias. `dial` fails exactly when it's given something other than digits.
 - **Keys.** Each letter from a to z, in either case, is on its standard key.
 - **No panics or endless loops.** `start_call`, `dial`, `press`, `answer`, `finish`, `match_count`, `name` and `entry` always end without a panic, so none reads outside the packed bytes. So does `pack`, unless it runs out of stack.
 
-The claims are in keypad.stet and calls.stet, and promises.stet has them again from the caller's side. matching.stet and proofs/ have the terms and lemmas that the proofs use. `stet doc FILE --code` prints a file without its proofs.
+The claims are in keypad.stet and calls.stet, and promises.stet has them again from the caller's side. words.stet and word_ways.stet define words and the ways that they add. matching.stet and proofs/ have the other terms and lemmas that the proofs use. `stet doc FILE --code` prints a file without its proofs.
 
 ## Where the proofs stop
 - **Other characters.** What's dialed for a digit, an accented letter or punctuation, and which letters have no key, comes from Unicode's tables and a short one in letters.stet. Apart from refusing �, the proofs take those answers as they come, so a name's digits above mean the ones that those tables give. They're only tested: on all of ASCII, and on every digit, accented Latin letter, special form such as Ⅱ or ₂, space, punctuation mark, symbol and ordinary letter of another script. One of those tests, test/accents.py, needs Python.
+- **What divides words.** The proofs also take Unicode's word for what's white space or a dash, and use the tables above for a word's plain letters. Which characters divide words is tested on all of Unicode.
 - **The wording of failures** is only tested.
 - **Your arguments.** The ranges of an id, a digit and a menu size are checked at run time, and one that's out of range panics. An id from an answer is proved to be in range.
-- **Stack and memory.** `pack` recurses once for each fork along a name. That's tested with 5,000 names that each start the next. No proof covers running out of memory.
+- **Stack and memory.** `pack` recurses once for each fork along a name. That's tested with 5,000 names that each start the next, and with word search on one name of 5,000 words. No proof covers running out of memory.
 - **Size and speed.** The packed size is only tested, and the times are only measured.
 
-The tests also check the claims' own wording, against two references that share no code with the package. tests/rules.tests compares every press with a plain model, on directories of up to 1,000 entries that have accents, punctuation and missing names. test/large.stet compares the answers, counts and lists of some 20,000 calls to a million entries with a sorted phone book, for aliases, both name orders and wrong digits.
+The tests also check the claims' own wording, against two references that share no code with the package. tests/rules.tests compares every press with a plain model, on directories of up to 1,000 entries that have accents, punctuation and missing names. test/large.stet compares the answers, counts and lists of some 20,000 calls to a million entries with a sorted phone book, for aliases, both name orders and wrong digits. Both do the same with word search on, the first on up to 257 entries and the second with fewer calls.
 
-test/add.sh and test/readme.sh add the package to a new project with no proofs remembered, and the second runs the example above. slow/prove_deps.sh, which you run by hand, proves every claim in such a project.
+test/add.sh and test/readme.sh add the package to a new project with no proofs remembered, and the second runs the examples above. slow/prove_deps.sh, which you run by hand, proves every claim in such a project.

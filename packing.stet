@@ -118,8 +118,8 @@ type Branch { from_end: Int, count: Int, can_separate: Bool }
 type Children { keys: u16 = 0, from_ends: [Int; 10] = [0; 10] }
 
 // Writes the branch for some routes, which agree on their first `depth` keys.
-// allow(deep-input): Each level uses up a key and divides the routes, so a depth of n takes n names
-// with n * n / 2 letters among them.
+// allow(deep-input): Each level uses up a key and divides the routes, so a depth of n takes n routes
+// with n * n / 2 keys among them.
 fn Packer.pack_branch(
   edit self,
   edit routes: [Route],

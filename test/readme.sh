@@ -1,17 +1,24 @@
 #!/bin/sh
-# A new user can follow the README to the letter, and its example then prints what it shows.
+# A new user can follow the README to the letter, and each example then prints what it shows.
 set -eu
 . test/support/new_project.sh
 
+# Prints the block that has this language and this number among those.
 readme_block() {
-  sed -n '/^```'"$1"'$/,/^```$/p' "$package/README.md" | grep -v '^```'
+  awk -v start='```'"$1" -v wanted="$2" '
+    /^```/ { is_wanted = $0 == start && ++seen == wanted; next }
+    is_wanted
+  ' "$package/README.md"
 }
 
 grep -Fq '`stet add PATH/TO/THIS/FOLDER clinic/keypad`' "$package/README.md" ||
   fail "the README gives another command than the one that add_package runs"
 
-readme_block stet >src/main.stet
+readme_block stet 1 >src/main.stet
 add_package
-stet build
-tmp/main >"$scratch/printed"
-readme_block text | diff - "$scratch/printed"
+for example in 1 2; do
+  readme_block stet "$example" >src/main.stet
+  stet build
+  tmp/main >"$scratch/printed"
+  readme_block text "$example" | diff - "$scratch/printed"
+done
