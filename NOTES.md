@@ -1,5 +1,8 @@
 # Notes
 
+## Open question
+- May a menu run past the host's limit for entries that the caller has dialed in full? The ticket shortens every long menu, but with ten Ann Lees and a limit of nine, no more spelling would ever reach the tenth. That breaks rule 1, so for now such entries stay. A strict limit would need another way to reach them, such as a key for the next page.
+
 ## What must always hold
 1. If I spell a name correctly, surname first or last, its entry is among my matches, and I can always get it offered.
 2. I never hear an entry twice, and it's counted once, however many of its names or words match.
@@ -9,11 +12,11 @@
 6. When I add the package to my project as the README says, that succeeds, and nothing is reported as an error or as not ready, even on a machine that has never proved it.
 7. All that the README calls proved stays proved.
 8. No directory is packed with � in any of its names.
-9. Word search never loses an exact match or moves it down. If finishing gives me a menu without it, then with it the same digits give a menu that starts with that very list.
+9. Word search never loses an exact match or moves it down. If finishing gives me a menu without it, then with it the same digits, menu size and limit give a menu that starts with that very list.
 10. With word search off, which it is unless the host asks for it, only whole names and aliases match. Turning it on changes no refusal.
 
 ## Other rules
-- A caller who has no more to dial can finish, and is offered whatever matches by then, even if that's longer than a menu.
+- A caller who has no more to dial can finish, and is offered whatever matches by then, even if that's more than the menu size. Only the host's limit shortens it.
 - Near misses wait until they fit in a menu or more digits couldn't separate them, unless the caller finishes.
 - A Latin letter with an accent, a stroke or a hook is dialed as the plain one. ß is "ss", æ is "ae" and þ is "th".
 - A letter or number in a special form is dialed as its plain form: Ⅱ is "ii", ₂ and ② are "2", ᶜ and Ⓒ are "c", and ½ is "12".
@@ -37,3 +40,11 @@
 - An item on the list of minor words is divided as a name is. If it would be refused as a name, none of it counts, so "of 王" doesn't make "of" minor.
 - A list first has the entries that match without word search, in the same order as then. Next come those with a new way dialed to its end, and then the rest, each in the directory's order. Near misses are ordered alike.
 - A new way counts like any other for matches, menus and near misses. So an exact match by a word replaces the near misses that those digits would get without word search.
+
+## Other rules of a limit on menus
+- There's no limit unless the host gives one for the call. It's at least 1, and one that's below the menu size counts as the menu size.
+- A menu that's longer than the limit keeps its first entries, up to the limit. Of the later ones it keeps just those that have been dialed in full, in the same order.
+- An entry has been dialed in full if the digits are all of its name, an alias or a way that word search adds. It stays even if it has a longer way too, which the caller may not know.
+- Namesakes who are only partly spelled are left out like any others, though no digit could separate them. They're all offered at their last letter.
+- A menu's entries and the number left out add up to the count of matches. Any other answer leaves out 0.
+- The limit doesn't change the count of matches or when a menu is due, and never shortens near misses.
