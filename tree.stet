@@ -169,6 +169,22 @@ pub fn Tree.entries(self, places: [Place]) -> List<Int> {
   in_menu_order(ending, all)
 }
 
+// Returns those of the entries that have a route of either kind which ends at this place, in the
+// order that they're given.
+pub fn Tree.those_ending_at(self, place: Place, ids: [Int]) -> List<Int> {
+  proved require @has(place)
+  claim result == ids.filter(id => @book.completes(place.keys, id, :exact))
+  claim never panics
+
+  node = @node_of(place)
+  var found = Found {}
+  if place.passed == node.label_size { @add_own(node, edit found) }
+
+  var ending = found.by_name + found.by_word
+  sort_distinct(edit ending)
+  ids.filter(id => is_among(ending, id))
+}
+
 // Returns each of `all` once, starting with those that were found by name.
 fn in_menu_order(take ending: Found, take all: Found) -> List<Int> {
   proved require every id in ending.by_name { all.by_name.has(id) }

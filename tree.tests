@@ -44,6 +44,13 @@ test "routes by name are listed before routes by word, and in each, those that e
   expect tree.count(try tree.place_of("23")) == 6
 }
 
+test "the entries whose routes end at a place are picked from a list, in its order" {
+  tree = tree_of(["9 w234", "9 w23", "234 w23", "23", "23", "23567"])
+  expect tree.those_ending_at(try tree.place_of("23"), [4, 2, 5, 1, 0]) == [4, 2, 1]
+  expect tree.those_ending_at(try tree.place_of("23567"), [4, 5]) == [5]
+  expect tree.those_ending_at(try tree.place_of(each("2", "2356")), [4, 5]).is_empty()
+}
+
 test "an id that's stored for a route by word can need one more byte than the entry's own" {
   size = each(1, 2, 128, 129, 256, 257)
   routes = List.filled_by(size, i => "1{i.zero_pad(3)} w2{i.zero_pad(3)}")
