@@ -9,6 +9,9 @@ pub type MenuSize = Int where it >= 1
 
 pub const default_menu_size = 5
 
+// The length that longer menus are shortened to. If it's below the menu size, that's used instead.
+pub type MenuLimit = Int where it >= 1
+
 // What the line should do. A list has each entry's id once, and is never empty. Entries that match
 // without word search come before the others. Each of those groups starts with the entries that
 // were dialed to their last letter, and is otherwise in the directory's order.
@@ -26,6 +29,7 @@ type Position = exact(Place) | astray(List<Place>)
 pub type Call {
   directory: read Directory,
   menu_size: MenuSize,
+  longest_menu: MenuLimit?,
   position: Position,
   dialed: ProofOnly<List<Digit>> = proof_only([]),  // Every digit so far, for the claims.
 }
@@ -34,7 +38,13 @@ pub type Call {
     :astray(places) => near.are_near(@directory.tree, places, @dialed)
   }
 
-pub fn Directory.start_call(self, menu_size: MenuSize = default_menu_size) -> Call {
+// Menus are whole unless `longest_menu` is given. Even then, a menu runs past it for entries that
+// have been dialed in full, since the caller has no more to spell for those.
+pub fn Directory.start_call(
+  self,
+  menu_size: MenuSize = default_menu_size,
+  longest_menu: MenuLimit? = none,
+) -> Call {
   claim identical(result.directory, self) and result.menu_size == menu_size and result.dialed == []
   claim never panics
   claim terminates
@@ -43,6 +53,7 @@ pub fn Directory.start_call(self, menu_size: MenuSize = default_menu_size) -> Ca
   Call {
     directory: self,
     menu_size,
+    longest_menu,
     position: if @size() == 0 { :astray([]) } else { :exact(tree.root) },
   }
 }
@@ -56,8 +67,12 @@ NotADigit is Shown {
 
 // Returns a call that has pressed these digits. It suits a host that keeps only the digits between
 // one press and the next.
-pub fn Directory.dial(self, digits: Str, menu_size: MenuSize = default_menu_size) -> Call
-    fails NotADigit {
+pub fn Directory.dial(
+  self,
+  digits: Str,
+  menu_size: MenuSize = default_menu_size,
+  longest_menu: MenuLimit? = none,
+) -> Call fails NotADigit {
   from self
   claim succeeds == every byte in digits.bytes { byte is '0'..='9' }
   claim if fails bad {
@@ -72,7 +87,7 @@ pub fn Directory.dial(self, digits: Str, menu_size: MenuSize = default_menu_size
   claim never panics
   claim terminates
 
-  var call = @start_call(menu_size)
+  var call = @start_call(menu_size, longest_menu)
   for at, byte in digits.bytes {
     if not byte.is_digit() { fail NotADigit { at } }
     call.advance(byte - '0')
@@ -180,6 +195,25 @@ spec fn Call.is_list(self, ids: [Int], fit: Fit) -> Bool {
 // Says what to do if no more digits are coming, as after a # or a long pause. That's never :listen,
 // so the list may be longer than a menu. It's how to reach a name that starts many longer ones.
 pub fn Call.finish(self) -> Answer {
+  var answer = @finish_without_limit()
+  if edit answer is :menu(ids) and @position is :exact(place) { @shorten(edit ids, place) }
+  answer
+}
+
+fn Call.shorten(self, edit ids: List<Int>, place: Place) {
+  proved require @position is :exact(at) and identical(at, place)
+
+  longest = @longest_menu else return
+  limit = max(longest, @menu_size)
+  if ids.size <= limit { return }
+
+  // More spelling can't reach an entry that's been dialed in full, so it's never left out.
+  dialed_in_full = @directory.tree.those_ending_at(place, ids[limit..])
+  ids.truncate(limit)
+  ids.append(dialed_in_full)
+}
+
+fn Call.finish_without_limit(self) -> Answer {
   claim result is not :listen
   claim if @match_count() > 0 { result is :menu(_) }
   claim if result is :menu(ids) { ids.size > 0 and @is_list(ids, :exact) }
