@@ -241,3 +241,11 @@ fn Call.finish_without_limit(self) -> Answer {
     :astray(places) => :near_misses(near.entries(@directory.tree, places, @dialed))
   }
 }
+
+// Returns how many matches an answer left out, which is 0 unless it's a shortened menu. Ask before
+// the next press, since an earlier menu's count is gone.
+pub fn Call.left_out(self, answer: Answer) -> Int {
+  require answer is not :menu(_) or answer == @finish()
+
+  if answer is :menu(ids) { @match_count() - ids.size } else { 0 }
+}

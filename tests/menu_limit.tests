@@ -1,4 +1,5 @@
 import keypad { Digit, Directory, WordSearch, clinic, person }
+import sim
 import tasks
 
 fn smiths() -> Directory {
@@ -10,54 +11,56 @@ test "a long menu keeps its first entries, and more spelling reaches the rest" {
   directory = smiths()
   var call = directory.start_call(menu_size: 2, longest_menu: 3)
   for digit in [Digit(7), 6, 4, 8, 4] { expect call.press(digit) == :listen }
-  expect call.match_count() == 6
-  expect call.finish() == :menu([5, 0, 1])
-  expect call.press(8) == :menu([4])
+  expect call.match_count() == 6 and call.left_out(call.answer()) == 0
+  expect call.finish() == :menu([5, 0, 1]) and call.left_out(call.finish()) == 3
+  expect call.press(8) == :menu([4]) and call.left_out(call.answer()) == 0
 }
 
 test "digits that were kept get the same answers as presses" {
   directory = smiths()
   call = directory.dial("76484", menu_size: 2, longest_menu: 3)
   expect call.answer() == :listen and call.match_count() == 6
-  expect call.finish() == :menu([5, 0, 1])
-  expect directory.dial("764848", menu_size: 2, longest_menu: 3).answer() == :menu([4])
+  expect call.finish() == :menu([5, 0, 1]) and call.left_out(call.finish()) == 3
+
+  later = directory.dial("764848", menu_size: 2, longest_menu: 3)
+  expect later.answer() == :menu([4]) and later.left_out(later.answer()) == 0
 }
 
 test "a menu is shortened partway through a name" {
   directory = smiths()
   call = directory.dial("7648", menu_size: 2, longest_menu: 3)
-  expect call.finish() == :menu([0, 1, 2])
+  expect call.finish() == :menu([0, 1, 2]) and call.left_out(call.finish()) == 3
 }
 
 test "a menu that's one over the limit loses its last entry" {
   directory = smiths()
   call = directory.dial("76484", menu_size: 2, longest_menu: 5)
-  expect call.finish() == :menu([5, 0, 1, 2, 3])
+  expect call.finish() == :menu([5, 0, 1, 2, 3]) and call.left_out(call.finish()) == 1
 }
 
 test "a menu is whole if it's within the limit, or there is none" {
   directory = smiths()
   call = directory.dial("76484", menu_size: 2, longest_menu: each(none, 6, 7, Int.max_value()))
-  expect call.finish() == :menu([5, 0, 1, 2, 3, 4])
+  expect call.finish() == :menu([5, 0, 1, 2, 3, 4]) and call.left_out(call.finish()) == 0
 }
 
 test "a limit below the menu size counts as the menu size" {
   directory = smiths()
   var call = directory.dial("76484", menu_size: 2, longest_menu: 1)
-  expect call.finish() == :menu([5, 0])
-  expect call.press(2) == :menu([0, 1])
+  expect call.finish() == :menu([5, 0]) and call.left_out(call.finish()) == 4
+  expect call.press(2) == :menu([0, 1]) and call.left_out(call.answer()) == 0
 }
 
 test "near misses aren't shortened" {
   directory = smiths()
   call = directory.dial("76494", menu_size: 2, longest_menu: 3)
-  expect call.finish() == :near_misses([5, 0, 1, 2, 3, 4])
+  expect call.finish() == :near_misses([5, 0, 1, 2, 3, 4]) and call.left_out(call.finish()) == 0
 }
 
 test "a call with a limit can match nothing" {
   directory = smiths()
   call = directory.dial("111", menu_size: 2, longest_menu: 3)
-  expect call.finish() == :no_match
+  expect call.finish() == :no_match and call.left_out(call.finish()) == 0
 }
 
 test "an entry takes one place in a shortened menu, however many of its names match" {
@@ -69,22 +72,22 @@ test "an entry takes one place in a shortened menu, however many of its names ma
   ])
 
   call = directory.dial("393", menu_size: 2, longest_menu: 2)
-  expect call.finish() == :menu([0, 1])
+  expect call.finish() == :menu([0, 1]) and call.left_out(call.finish()) == 2
 }
 
 test "a menu is shortened with word search on" {
   names = ["Lakeside Cardiology", "Northgate Cardiology", "Cardiology Research", "Cardiology"]
   directory = keypad.pack(names.map(name => clinic(name)), WordSearch {})
   var call = directory.dial("2273465649", menu_size: 2, longest_menu: 3)
-  expect call.finish() == :menu([3, 2, 0])
+  expect call.finish() == :menu([3, 2, 0]) and call.left_out(call.finish()) == 1
   expect call.press(6) == :menu([1])
 }
 
 test "namesakes past the limit are left out until their last letter, and then all offered" {
   directory = keypad.pack(List.filled(4, person("Ann", "Lee")))
   var call = directory.dial("26653", menu_size: 2, longest_menu: 3)
-  expect call.answer() == :menu([0, 1, 2])
-  expect call.press(3) == :menu([0, 1, 2, 3])
+  expect call.answer() == :menu([0, 1, 2]) and call.left_out(call.answer()) == 1
+  expect call.press(3) == :menu([0, 1, 2, 3]) and call.left_out(call.answer()) == 0
 }
 
 test "names and aliases that are dialed in full stay, while longer ones are left out" {
@@ -97,7 +100,7 @@ test "names and aliases that are dialed in full stay, while longer ones are left
   ])
 
   call = directory.dial("2662277", menu_size: 2, longest_menu: 2)
-  expect call.finish() == :menu([1, 2, 3, 4])
+  expect call.finish() == :menu([1, 2, 3, 4]) and call.left_out(call.finish()) == 1
 }
 
 test "an entry that's dialed in full by word stays, without those that come before it" {
@@ -112,7 +115,22 @@ test "an entry that's dialed in full by word stays, without those that come befo
 
   directory = keypad.pack(people, WordSearch {})
   call = directory.dial("266533", menu_size: 2, longest_menu: 2)
-  expect call.finish() == :menu([1, 2, 4, 0])
+  expect call.finish() == :menu([1, 2, 4, 0]) and call.left_out(call.finish()) == 2
+}
+
+test "asking about a menu from before the last press panics, and gives no wrong number" {
+  sim.allow_panics(1)
+  reply = tasks.isolated(() => {
+    directory = smiths()
+    var call = directory.dial("76484", menu_size: 2, longest_menu: 3)
+    earlier = call.finish()
+    _ = call.press(8)
+    "{call.left_out(earlier)} more"
+  }) catch _ {
+    "stopped"
+  }
+
+  expect reply == "stopped"
 }
 
 test "calls that share a directory each have their own limit" {
