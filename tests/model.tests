@@ -142,3 +142,24 @@ pub fn Model.finish(self, dialed: Str) -> Answer {
     :near_misses(ids)
   }
 }
+
+// Returns what a limit makes of an answer to those digits, and how many matches it leaves out.
+pub fn Model.limited(
+  self,
+  whole: Answer,
+  dialed: Str,
+  menu_size: Int,
+  limit: Int,
+) -> (Answer, Int) {
+  :menu(ids) = whole else return (whole, 0)
+  var kept = List<Int>(), left_out = 0
+  for at, id in ids {
+    if at < limit or at < menu_size or @spellings[id].has(dialed) {
+      kept.push(id)
+    } else {
+      left_out += 1
+    }
+  }
+
+  (:menu(kept), left_out)
+}

@@ -16,6 +16,23 @@ fn check_call(directory: Directory, model: Model, digits: Str, menu_size: Int) {
   }
 
   expect directory.dial(digits, menu_size).answer() == call.answer()
+  for limit in [1, 3, 9] { check_limit(directory, model, digits, menu_size, limit) }
+}
+
+// Compares a call that has a limit with what the model makes of one that has none.
+fn check_limit(directory: Directory, model: Model, digits: Str, menu_size: Int, limit: Int) {
+  var call = directory.start_call(menu_size, limit)
+  for end in 0..=digits.size {
+    dialed = digits[..end]
+    whole = directory.dial(dialed, menu_size)
+    answer = if end == 0 { call.answer() } else { call.press(Digit(digits[end - 1] - '0')) }
+    for (actual, unlimited) in [(answer, whole.answer()), (call.finish(), whole.finish())] {
+      expect (actual, call.left_out(actual)) == model.limited(unlimited, dialed, menu_size, limit)
+    }
+
+    expect call.match_count() == whole.match_count()
+    expect directory.dial(dialed, menu_size, limit).finish() == call.finish()
+  }
 }
 
 // With short words on so few keys, names often share digits, start each other or are the same.
@@ -249,10 +266,26 @@ test "word search never loses a match, moves one down or offers one twice" (seed
   for slips in [0, 0, 0, 1] {
     digits = some_call(edit rng, model, slips)
     for end in 0..=digits.size {
-      after = searchable.dial(digits[..end]).finish()
-      expect Set.of(offered(after)).size == offered(after).size
-      if plain.dial(digits[..end]).finish() is :menu(before) {
-        expect after is :menu(ids) and ids.first_items(before.size) == before
+      for limit in [none, some(1), some(3)] {
+        after = searchable.dial(digits[..end], 1, limit).finish()
+        expect Set.of(offered(after)).size == offered(after).size
+        if plain.dial(digits[..end], 1, limit).finish() is :menu(before) {
+          expect after is :menu(ids) and ids.first_items(before.size) == before
+        }
+      }
+    }
+  }
+}
+
+test "no limit keeps an entry from a caller who dials it in full, in any way" (seed: u32) {
+  var rng = random.new(seed)
+  (wordy, search) = wordy_entries(edit rng, 10)
+  entries = wordy + crowded_entries(edit rng, 10)
+  for word_search in [none, some(search)] {
+    directory = keypad.pack(entries, word_search)
+    for id, ways in Model(entries, word_search).spellings {
+      for digits in ways {
+        expect offered(directory.dial(digits, menu_size: 1, longest_menu: 1).finish()).has(id)
       }
     }
   }
