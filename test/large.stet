@@ -28,6 +28,7 @@ fn many_entries() {
     check(slipped is :near_misses(near) and near.has(id), "a slip in dialing entry {id}")
   }
 
+  shorten_longest_menu(directory)
   compare_calls(directory, entries, has_word_search: false)
 }
 
@@ -39,7 +40,16 @@ fn many_entries_by_word() {
     check(directory.entry(id) == entry, "the spelling of entry {id}")
   }
 
+  shorten_longest_menu(directory)
   compare_calls(directory, entries, has_word_search: true)
+}
+
+// Before the first digit, the whole directory matches.
+fn shorten_longest_menu(directory: Directory) {
+  call = directory.start_call(longest_menu: 9)
+  answer = call.finish()
+  check(answer == :menu(ids_below(9)), "the shortened menu at the root")
+  check(call.left_out(answer) == directory.size() - 9, "the number left out at the root")
 }
 
 // Dials some entries in every way, both correctly and with a slip, and compares all
@@ -84,6 +94,15 @@ fn many_namesakes() {
     directory.dial("1").answer() == :near_misses(ids_below(100_000)),
     "the namesakes, with a slip",
   )
+
+  limit_namesakes(directory, "266533")
+}
+
+fn limit_namesakes(directory: Directory, digits: Str) {
+  partly = directory.dial(digits[..digits.size - 1], longest_menu: 9)
+  check(partly.answer() == :menu(ids_below(9)), "a limit on most of {digits}")
+  fully = directory.dial(digits, longest_menu: 9)
+  check(fully.answer() == :menu(ids_below(directory.size())), "a limit on all of {digits}")
 }
 
 // Each name starts the next, which makes the deepest tree that so many names can.
@@ -119,6 +138,8 @@ fn many_namesakes_by_word() {
     directory.dial("1").answer() == :near_misses(ids_below(100_000)),
     "the namesakes by word, with a slip",
   )
+
+  limit_namesakes(directory, "7275266")
 }
 
 fn main() {
