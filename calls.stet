@@ -46,6 +46,7 @@ pub fn Directory.start_call(
   longest_menu: MenuLimit? = none,
 ) -> Call {
   claim identical(result.directory, self) and result.menu_size == menu_size and result.dialed == []
+  claim result.longest_menu == longest_menu
   claim never panics
   claim terminates
 
@@ -83,6 +84,7 @@ pub fn Directory.dial(
     identical(result.directory, self) and result.menu_size == menu_size
   }
 
+  claim if succeeds { result.longest_menu == longest_menu }
   claim if succeeds { result.dialed.map(digit => digit + '0') == digits.bytes }
   claim never panics
   claim terminates
@@ -100,6 +102,7 @@ pub fn Directory.dial(
 pub fn Call.press(edit self, digit: Digit) -> Answer {
   claim @dialed == old @dialed + [digit]
   claim identical(@directory, old @directory) and @menu_size == old @menu_size
+  claim @longest_menu == old @longest_menu
   claim result == @answer()
   claim if @match_count() > 0 { result is :menu(_) | :listen }
   claim (result is :menu(_)) == @is_menu_due()
@@ -192,9 +195,33 @@ spec fn Call.is_list(self, ids: [Int], fit: Fit) -> Bool {
     )
 }
 
+// What's left of a whole menu: its entries up to the limit, and later ones that are dialed in full.
+spec fn Call.shortened(self, ids: [Int]) -> [Int] {
+  longest = @longest_menu else return ids
+  end = min(max(longest, @menu_size), ids.size)
+  ids[..end] + ids[end..].filter(id => @has_dialed_in_full(id))
+}
+
+spec fn Call.has_dialed_in_full(self, id: Int) -> Bool {
+  @directory.entries.get(id) is some(entry)
+    and entry.is_spelled_by(@dialed, :exact, @directory.word_search)
+}
+
 // Says what to do if no more digits are coming, as after a # or a long pause. That's never :listen,
 // so the list may be longer than a menu. It's how to reach a name that starts many longer ones.
 pub fn Call.finish(self) -> Answer {
+  claim result is not :listen
+  claim if @match_count() > 0 { result is :menu(_) }
+  claim if @finish_without_limit() is :menu(whole) {
+    result is :menu(ids) and ids == @shortened(whole)
+  } else {
+    result == @finish_without_limit()
+  }
+
+  claim (result is :no_match) == (@count(:exact) == 0 and @count(:one_wrong) == 0)
+  claim never panics
+  claim terminates
+
   var answer = @finish_without_limit()
   if edit answer is :menu(ids) and @position is :exact(place) { @shorten(edit ids, place) }
   answer
@@ -202,12 +229,19 @@ pub fn Call.finish(self) -> Answer {
 
 fn Call.shorten(self, edit ids: List<Int>, place: Place) {
   proved require @position is :exact(at) and identical(at, place)
+  claim ids == @shortened(old ids)
 
   longest = @longest_menu else return
   limit = max(longest, @menu_size)
   if ids.size <= limit { return }
 
   // More spelling can't reach an entry that's been dialed in full, so it's never left out.
+  proof @directory.finds_matches(@dialed, :exact)
+  proof filter_same(
+    ids[limit..],
+    id => @directory.tree.book.completes(place.keys, id, :exact),
+    id => @has_dialed_in_full(id),
+  )
   dialed_in_full = @directory.tree.those_ending_at(place, ids[limit..])
   ids.truncate(limit)
   ids.append(dialed_in_full)
@@ -246,6 +280,10 @@ fn Call.finish_without_limit(self) -> Answer {
 // the next press, since an earlier menu's count is gone.
 pub fn Call.left_out(self, answer: Answer) -> Int {
   require answer is not :menu(_) or answer == @finish()
+  claim result >= 0
+  claim if answer is :menu(ids) { ids.size + result == @count(:exact) } else { result == 0 }
+  claim never panics
+  claim terminates
 
   if answer is :menu(ids) { @match_count() - ids.size } else { 0 }
 }

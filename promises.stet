@@ -59,11 +59,16 @@ spec fn wrong_digits(digits: [Digit], keys: [Digit]) -> Int? {
 }
 
 // Whoever has started to spell a name, in any way that the directory allows, is never offered a
-// list without it, and gets it by finishing.
+// list without it, and gets it by finishing. A limit can only put that off while there's more to
+// spell, and then the host is told that some were left out.
 pub proof fn a_spelled_name_is_never_lost(call: Call, id: Int, keys: [Digit]) {
+  spec may_wait = call.longest_menu is not none and call.dialed.size < keys.size
+
   require call.directory.is_way_to(id, keys) and call.dialed.is_prefix_of(keys)
-  claim call.answer() is :listen or (call.answer() is :menu(ids) and ids.has(id))
-  claim call.finish() is :menu(ids) and ids.has(id)
+
+  claim call.answer() is :listen or call.answer() == call.finish()
+  claim call.finish() is :menu(ids)
+    and (ids.has(id) or (may_wait and call.left_out(call.finish()) > 0))
 
   call.directory.names_are_ways(id, keys)
   call.is_counted(id, keys, :exact)
@@ -102,7 +107,9 @@ pub proof fn no_list_repeats_or_is_empty(call: Call, answer: Answer) {
 
 // A caller is never kept dialing when the list would already fit in a menu.
 pub proof fn no_menu_is_late(call: Call) {
-  claim if call.answer() is :listen { offered(call.finish()).size > call.menu_size }
+  claim if call.answer() is :listen {
+    offered(call.finish()).size + call.left_out(call.finish()) > call.menu_size
+  }
 }
 
 // A caller is only turned away if dialing on couldn't have helped.
@@ -117,12 +124,56 @@ pub proof fn no_match_is_final(call: Call, later: Call) {
 pub proof fn word_search_only_adds_to_a_menu(plain: Call, call: Call) {
   require plain.directory.word_search is none
   require call.directory.entries == plain.directory.entries and call.dialed == plain.dialed
+  require call.longest_menu == plain.longest_menu
+  require call.longest_menu is none or call.menu_size == plain.menu_size
   claim if plain.finish() is :menu(before) {
     call.finish() is :menu(ids) and before.is_prefix_of(ids)
   }
 
-  if plain.finish() is :menu(before) {
+  if plain.finish_without_limit() is :menu(before) {
     plain.still_matches(call, before[0])
-    if call.finish() is :menu(ids) { plain.list_starts_list(call, before, ids) }
+    if call.finish_without_limit() is :menu(ids) {
+      plain.list_starts_list(call, before, ids)
+      plain.shortened_starts_shortened(call, before, ids)
+    }
+  }
+}
+
+// A limit changes nothing but the part of a menu that's past it.
+pub proof fn a_limit_only_shortens_menus(unlimited: Call, call: Call, longest: MenuLimit) {
+  spec limit = max(longest, call.menu_size)
+
+  require unlimited.longest_menu is none and call.longest_menu == longest
+  require identical(call.directory, unlimited.directory) and call.dialed == unlimited.dialed
+  require call.menu_size == unlimited.menu_size
+
+  claim call.match_count() == unlimited.match_count()
+  claim if unlimited.answer() is :listen {
+    call.answer() is :listen
+  } else {
+    call.answer() == call.finish()
+  }
+
+  claim if unlimited.finish() is :menu(whole) {
+    call.finish() is :menu(ids)
+      and whole[..min(limit, whole.size)].is_prefix_of(ids)
+      and ids.size + call.left_out(call.finish()) == whole.size
+  } else {
+    call.finish() == unlimited.finish()
+  }
+
+  call.finishes_alike(unlimited)
+}
+
+// Past the limit, a caller only hears entries that they've dialed in full.
+pub proof fn no_menu_is_needlessly_long(call: Call, at: Int) {
+  require call.longest_menu is some(longest) and at >= longest and at >= call.menu_size
+  claim if call.finish() is :menu(ids) and ids.get(at) is some(id) {
+    call.directory.is_way_to(id, call.dialed)
+  }
+
+  if call.finish() is :menu(ids) and ids.get(at) is some(id) {
+    prove call.has_dialed_in_full(id)
+    call.directory.names_are_ways(id, call.dialed)
   }
 }

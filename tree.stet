@@ -182,6 +182,7 @@ pub fn Tree.those_ending_at(self, place: Place, ids: [Int]) -> List<Int> {
 
   var ending = found.by_name + found.by_word
   sort_distinct(edit ending)
+  proof filter_same(ids, id => is_among(ending, id), id => @book.completes(place.keys, id, :exact))
   ids.filter(id => is_among(ending, id))
 }
 

@@ -223,3 +223,75 @@ proof fn Call.list_starts_list(self, other: Call, ids: [Int], longer: [Int]) {
     ids.size,
   )
 }
+
+// Without word search, the entries that are dialed in full come first, so a shortened menu has no
+// gaps for word search to fill.
+proof fn Call.shortened_starts_shortened(self, other: Call, ids: [Int], longer: [Int]) {
+  require @directory.word_search is none
+  require other.directory.entries == @directory.entries and other.dialed == @dialed
+  require other.longest_menu == @longest_menu
+  require @longest_menu is none or other.menu_size == @menu_size
+  require @is_list(ids, :exact) and ids.is_prefix_of(longer)
+  claim @shortened(ids).is_prefix_of(other.shortened(longer))
+
+  if @longest_menu is some(longest) and max(longest, @menu_size) < ids.size {
+    limit = max(longest, @menu_size)
+    filter_starts_filter(
+      ids[limit..],
+      longer[limit..],
+      id => @has_dialed_in_full(id),
+      id => other.has_dialed_in_full(id),
+    )
+  }
+}
+
+proof fn filter_starts_filter(
+  ids: [Int],
+  longer: [Int],
+  strict: fn(Int) -> Bool,
+  loose: fn(Int) -> Bool,
+) {
+  require ids.is_prefix_of(longer)
+  require every j in 0..ids.size {
+    if strict(ids[j]) {
+      loose(ids[j]) and every i in 0..j { strict(ids[i]) }
+    }
+  }
+
+  decreases ids.size
+  claim ids.filter(strict).is_prefix_of(longer.filter(loose))
+
+  if ids.last() is some(last) and not strict(last) {
+    filter_starts_filter(ids[..ids.size - 1], longer, strict, loose)
+  } else {
+    prove ids.filter(strict) == ids and ids.filter(loose) == ids
+    prove longer == ids + longer[ids.size..]
+    prove longer.filter(loose) == ids.filter(loose) + longer[ids.size..].filter(loose)
+  }
+}
+
+proof fn Call.finishes_alike(self, other: Call) {
+  require identical(other.directory, @directory) and other.dialed == @dialed
+  claim @finish_without_limit() == other.finish_without_limit()
+
+  if @finish_without_limit() is not :no_match {
+    @has_one_list(
+      offered(@finish_without_limit()),
+      offered(other.finish_without_limit()),
+      @closest_fit(),
+    )
+  }
+}
+
+proof fn Call.has_one_list(self, ids: [Int], others: [Int], fit: Fit) {
+  require @is_list(ids, fit) and @is_list(others, fit)
+  claim ids == others
+
+  // Taking 2 from each tier makes all four of them lower ones.
+  matching.lower_tiers_come_first(
+    ids,
+    others,
+    id => (@directory.entries.get(id)?.tier(@dialed, fit, @directory.word_search) else 3) - 2,
+    ids.size,
+  )
+}
