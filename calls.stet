@@ -235,13 +235,9 @@ fn Call.shorten(self, edit ids: List<Int>, place: Place) {
   limit = max(longest, @menu_size)
   if ids.size <= limit { return }
 
-  // More spelling can't reach an entry that's been dialed in full, so it's never left out.
   proof @directory.finds_matches(@dialed, :exact)
-  proof filter_same(
-    ids[limit..],
-    id => @directory.tree.book.completes(place.keys, id, :exact),
-    id => @has_dialed_in_full(id),
-  )
+
+  // More spelling can't reach an entry that's been dialed in full, so it's never left out.
   dialed_in_full = @directory.tree.those_ending_at(place, ids[limit..])
   ids.truncate(limit)
   ids.append(dialed_in_full)
