@@ -35,16 +35,17 @@ Did you mean Cardiology or Ann Carr?
 |-|-|
 | `pack(entries)` | Makes a directory, or fails with the first entry that has a name which can't be dialed. An entry's id is its position in the list. |
 | `pack(entries, WordSearch { minor_words })` | Does the same, with word search on. |
-| `directory.start_call(menu_size)` | Starts a call. A menu holds five entries unless you say otherwise. |
-| `directory.dial("227", menu_size)` | Starts a call that has pressed those digits. A call borrows its directory, so a server can keep just the digits between requests, and use this. |
+| `directory.start_call(menu_size, longest_menu)` | Starts a call. Unless you say otherwise, a menu is due at five entries, and a longer one isn't shortened. |
+| `directory.dial("227", menu_size, longest_menu)` | Starts a call that has pressed those digits. A call borrows its directory, so a server can keep just the digits between requests, and use this. |
 | `call.press(digit)` | Takes a digit and returns the answer. `call.answer()` returns it without a press. |
 | `call.finish()` | Offers whatever matches now. **Use it when the caller presses # or pauses,** or someone who has spelled all of "Eye" will wait behind "Eyewear" and "Eye Surgery". |
 | `call.match_count()` | Says how many entries match exactly. |
+| `call.left_out(answer)` | Says how many matches that answer left out, which is 0 unless it's a shortened menu. |
 | `directory.name(id)`, `directory.entry(id)` | Recover the name to read out, or the whole entry. |
 
 `pack` refuses a name with � (U+FFFD), which a wrong encoding leaves in place of a letter, just as it does one with a letter that has no key, such as 王. Both fail with `:no_key_for` and that character. **Other damage isn't noticed:** "Pe?a" and "PeÃ±a" can't be told from names that are meant, so they're packed as they're written.
 
-Callers skip spaces, punctuation and symbols, and dial a digit in a name as itself. Without word search, a list starts with the names that were dialed in full, and is otherwise in the directory's order. It's longer than a menu if no digit could separate its entries, or if it comes from `finish`, so be ready to read it in pages. Near misses wait for a short list just as exact matches do.
+Callers skip spaces, punctuation and symbols, and dial a digit in a name as itself. Without word search, a list starts with the names that were dialed in full, and is otherwise in the directory's order. It's longer than a menu if no digit could separate its entries, or if it comes from `finish`, so be ready to read it in pages. A limit, described below, makes that rarer. Near misses wait for a short list just as exact matches do.
 
 demo/main.stet is an appointment line for an invented health system, with word search on. Build it with `stet build demo/main.stet -o tmp/demo`, and run `tmp/demo` for some sample calls, or `tmp/demo 9526 '393#'` for your own.
 
@@ -85,6 +86,37 @@ Each name and alias is still dialed as before, and gains more ways of its own.
 
 A new way counts like any other for matches, menus and near misses. So a caller may need more digits before a menu is due, and gets a match by word where there would have been only near misses.
 
+## Limiting a menu
+Give `start_call` or `dial` a `longest_menu`, and a longer menu keeps its first entries, in the usual order. The caller reaches the rest by spelling more. There's no limit unless you give one.
+
+```stet
+import clinic/keypad
+
+fn main() {
+  given_names = ["Ann", "Bob", "Eva", "Joe", "Tom"]
+  directory = keypad.pack(given_names.map(given => keypad.person(given, "Smith")))
+
+  for digits in ["76484", "764848"] {  // SMITH and SMITHT
+    call = directory.dial(digits, menu_size: 2, longest_menu: 3)
+    answer = call.finish()
+    if answer is :menu(ids) { Console.print(ids.map(id => directory.name(id)).join(", ")) }
+
+    more = call.left_out(answer)
+    if more > 0 { Console.print("and {more} more, keep spelling to narrow it down") }
+  }
+}
+```
+```text
+Ann Smith, Bob Smith, Eva Smith
+and 2 more, keep spelling to narrow it down
+Tom Smith
+```
+
+- The limit is at least 1, and one that's below the menu size counts as the menu size.
+- **A menu runs past the limit for entries that have been dialed in full,** by a name, an alias or a way that word search adds. With ten Ann Lees and a limit of nine, ANNLE offers nine and ANNLEE all ten, since the caller has no more to spell.
+- Near misses are never shortened. Nor does a limit change the count of matches, or when a menu is due.
+- Call `left_out` before the next press. It panics if it's given a menu that isn't the one for the digits so far.
+
 ## Size and speed
 A name's keys are stored only as its path in the tree, at four bits a key, and two more bits a letter say which letter was meant. Capitals, spaces and accents are in a pattern that names share. tree.stet, names.stet and spelling.stet describe the formats. These figures are from bench/main.stet, on one core:
 
@@ -107,17 +139,18 @@ Word search stores its ways in the same tree, and `directory.size_in_bytes()` in
 Each way is stored to its end, so a name's cost grows with the square of its number of words. One clinic of 10,000 one-letter words can take 25 MB and over a second to pack.
 
 ## What's proved
-These hold for any entries that are packed, any digits that are dialed and any menu size, with word search off, or on with any minor words. The proofs go through the packed bytes, and take none of the tree's counts or flags on trust.
+These hold for any entries that are packed, any digits that are dialed, any menu size and any limit or none, with word search off, or on with any minor words. The proofs go through the packed bytes, and take none of the tree's counts or flags on trust.
 
-- **Matches.** An entry matches just when the digits start its name or an alias, with a person's surname first or last, or if word search is on, one of the ways that it adds. Whoever dials an entry in any of those ways never gets a list without it, and `finish` always offers it.
-- **Each entry counts once.** `match_count` is the number of entries that match. A menu has all of those and no others. No list is empty or has a repeat, and each is in the order given above.
+- **Matches.** An entry matches just when the digits start its name or an alias, with a person's surname first or last, or if word search is on, one of the ways that it adds. Whoever dials an entry in any of those ways never gets a list without it, and `finish` always offers it. A limit can put that off only while there's more of that way to spell, and then `left_out` is above 0.
+- **Each entry counts once.** `match_count` is the number of entries that match. A menu has no others, and with no limit it has all of them. No list is empty or has a repeat, and each is in the order given above.
 - **Menus.** `press` and `answer` give a menu exactly when something matches, and the matches either fit in one or couldn't be separated by more digits. `finish` never says to keep listening.
+- **Limits.** Up to the limit, a menu has the same entries in the same order as with none. Past it, it has just those that have been dialed in full. Its entries and `left_out` add up to `match_count`, and `left_out` is 0 for any other answer. A limit changes nothing else.
 - **Near misses** are offered only when nothing matches, and are just the entries that would match if one digit were different. They wait for a short list by the rule for menus. A caller gets `:no_match` exactly when there are none of those either, and no later digit changes that.
-- **Word search** adds just the ways given above, and dividing a name into words loses none of its keys. It never loses an exact match or moves it down: if `finish` gives a menu without it, then with it the same digits give a menu that starts with that very list.
+- **Word search** adds just the ways given above, and dividing a name into words loses none of its keys. It never loses an exact match or moves it down: if `finish` gives a menu without it, then with it the same digits, menu size and limit give a menu that starts with that very list.
 - **Spellings.** `entry` and `name` give back every name as it was written.
 - **Refusals.** `pack` fails exactly when a name has �, a letter with no key, or nothing to dial, and it names the first such entry, with a reason that's true of it. No directory is packed with � in any name or alias. `dial` fails exactly when it's given something other than digits.
 - **Keys.** Each letter from a to z, in either case, is on its standard key.
-- **No panics or endless loops.** `start_call`, `dial`, `press`, `answer`, `finish`, `match_count`, `name` and `entry` always end without a panic, so none reads outside the packed bytes. So does `pack`, unless it runs out of stack.
+- **No panics or endless loops.** `start_call`, `dial`, `press`, `answer`, `finish`, `match_count`, `left_out`, `name` and `entry` always end without a panic, so none reads outside the packed bytes. So does `pack`, unless it runs out of stack.
 
 The claims are in keypad.stet and calls.stet, and promises.stet has them again from the caller's side. words.stet and word_ways.stet define words and the ways that they add. matching.stet and proofs/ have the other terms and lemmas that the proofs use. `stet doc FILE --code` prints a file without its proofs.
 
@@ -125,10 +158,10 @@ The claims are in keypad.stet and calls.stet, and promises.stet has them again f
 - **Other characters.** What's dialed for a digit, an accented letter or punctuation, and which letters have no key, comes from Unicode's tables and a short one in letters.stet. Apart from refusing �, the proofs take those answers as they come, so a name's digits above mean the ones that those tables give. They're only tested: on all of ASCII, and on every digit, accented Latin letter, special form such as Ⅱ or ₂, space, punctuation mark, symbol and ordinary letter of another script. One of those tests, test/accents.py, needs Python.
 - **What divides words.** The proofs also take Unicode's word for what's white space or a dash, and use the tables above for a word's plain letters. Which characters divide words is tested on all of Unicode.
 - **The wording of failures** is only tested.
-- **Your arguments.** The ranges of an id, a digit and a menu size are checked at run time, and one that's out of range panics. An id from an answer is proved to be in range.
+- **Your arguments.** The ranges of an id, a digit, a menu size and a limit are checked at run time, and one that's out of range panics. So does giving `left_out` any menu but the call's current one. An id from an answer is proved to be in range.
 - **Stack and memory.** `pack` recurses once for each fork along a name. That's tested with 5,000 names that each start the next, and with word search on one name of 5,000 words. No proof covers running out of memory.
 - **Size and speed.** The packed size is only tested, and the times are only measured.
 
-The tests also check the claims' own wording, against two references that share no code with the package. tests/rules.tests compares every press with a plain model, on directories of up to 1,000 entries that have accents, punctuation and missing names. test/large.stet compares the answers, counts and lists of some 20,000 calls to a million entries with a sorted phone book, for aliases, both name orders and wrong digits. Both do the same with word search on, the first on up to 257 entries and the second with fewer calls.
+The tests also check the claims' own wording, against two references that share no code with the package. tests/rules.tests compares every press with a plain model, on directories of up to 1,000 entries that have accents, punctuation and missing names. test/large.stet compares the answers, counts and lists of some 20,000 calls to a million entries with a sorted phone book, for aliases, both name orders and wrong digits. Both do the same with word search on, the first on up to 257 entries and the second with fewer calls. Limits are compared with the plain model only. test/large.stet just tries one on a menu of a million entries, and on 100,000 namesakes.
 
 test/add.sh and test/readme.sh add the package to a new project with no proofs remembered, and the second runs the examples above. slow/prove_deps.sh, which you run by hand, proves every claim in such a project.

@@ -16,7 +16,7 @@ grep -Fq '`stet add PATH/TO/THIS/FOLDER clinic/keypad`' "$package/README.md" ||
 
 readme_block stet 1 >src/main.stet
 add_package
-for example in 1 2; do
+for example in 1 2 3; do
   readme_block stet "$example" >src/main.stet
   stet build
   tmp/main >"$scratch/printed"
