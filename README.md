@@ -113,7 +113,7 @@ Tom Smith
 ```
 
 - The limit is at least 1, and one that's below the menu size counts as the menu size.
-- **A menu runs past the limit for entries that have been dialed in full,** by a name, an alias or a way that word search adds. With ten Ann Lees and a limit of nine, ANNLE offers nine and ANNLEE all ten, since the caller has no more to spell.
+- **A menu runs past the limit for entries that have been dialed in full,** by a name, an alias or a way that word search adds. With ten Ann Lees and a limit of nine, ANNLE offers nine and ANNLEE all ten, since the caller has no more to spell. With word search on, a shared title or initial is enough: DRSMITH offers every Smith whose given name starts with "Dr.", unless that's a minor word.
 - Near misses are never shortened. Nor does a limit change the count of matches, or when a menu is due.
 - Call `left_out` before the next press. It panics if it's given a menu that isn't the one for the digits so far.
 
@@ -139,23 +139,26 @@ Word search stores its ways in the same tree, and `directory.size_in_bytes()` in
 Each way is stored to its end, so a name's cost grows with the square of its number of words. One clinic of 10,000 one-letter words can take 25 MB and over a second to pack.
 
 ## What's proved
-These hold for any entries that are packed, any digits that are dialed, any menu size and any limit or none, with word search off, or on with any minor words. The proofs go through the packed bytes, and take none of the tree's counts or flags on trust.
+These hold for any entries, digits, menu size and limit, with word search on or off. The proofs go through the packed bytes.
 
-- **Matches.** An entry matches just when the digits start its name or an alias, with a person's surname first or last, or if word search is on, one of the ways that it adds. Whoever dials an entry in any of those ways never gets a list without it, and `finish` always offers it. A limit can put that off only while there's more of that way to spell, and then `left_out` is above 0.
+They share one gap. For a character other than a to z in either case, a space or �, **it's only tested which keys are dialed for it, or whether it's skipped or refused.** That includes digits, accents and punctuation.
+
+- **Matches.** An entry matches just when the digits start its name, an alias or a way that word search adds. A person's surname may come first or last.
+- **Everyone can be reached.** Once an entry has been dialed in full, it's in any menu for those digits, and `finish` gives one. The same goes for a partly dialed entry, unless a limit leaves it out, and then `left_out` is above 0.
 - **Each entry counts once.** `match_count` is the number of entries that match. A menu has no others, and with no limit it has all of them. No list is empty or has a repeat, and each is in the order given above.
 - **Menus.** `press` and `answer` give a menu exactly when something matches, and the matches either fit in one or couldn't be separated by more digits. `finish` never says to keep listening.
-- **Limits.** Up to the limit, a menu has the same entries in the same order as with none. Past it, it has just those that have been dialed in full. Its entries and `left_out` add up to `match_count`, and `left_out` is 0 for any other answer. A limit changes nothing else.
-- **Near misses** are offered only when nothing matches, and are just the entries that would match if one digit were different. They wait for a short list by the rule for menus. A caller gets `:no_match` exactly when there are none of those either, and no later digit changes that.
+- **Limits.** Up to the limit, a menu has the same entries in the same order as with none. Of the later entries it keeps just those that have been dialed in full, however many that is, so **a limit isn't a maximum length.** A menu's entries and `left_out` add up to `match_count`, and `left_out` is 0 for any other answer. A limit changes nothing else.
+- **Near misses** are offered only when nothing matches, and are just the entries that would match if one digit were different. `press` and `answer` offer them once they fit in a menu or couldn't be separated by more digits. A caller gets `:no_match` exactly when there's no match and no near miss, and no later digit changes that.
 - **Word search** adds just the ways given above, and dividing a name into words loses none of its keys. It never loses an exact match or moves it down: if `finish` gives a menu without it, then with it the same digits, menu size and limit give a menu that starts with that very list.
 - **Spellings.** `entry` and `name` give back every name as it was written.
 - **Refusals.** `pack` fails exactly when a name has �, a letter with no key, or nothing to dial, and it names the first such entry, with a reason that's true of it. No directory is packed with � in any name or alias. `dial` fails exactly when it's given something other than digits.
 - **Keys.** Each letter from a to z, in either case, is on its standard key.
-- **No panics or endless loops.** `start_call`, `dial`, `press`, `answer`, `finish`, `match_count`, `left_out`, `name` and `entry` always end without a panic, so none reads outside the packed bytes. So does `pack`, unless it runs out of stack.
+- **No panics or endless loops.** Given valid arguments (see below), `start_call`, `dial`, `press`, `answer`, `finish`, `match_count`, `left_out`, `name` and `entry` always end without a panic, so none reads outside the packed bytes. So does `pack`, unless it runs out of stack.
 
 The claims are in keypad.stet and calls.stet, and promises.stet has them again from the caller's side. words.stet and word_ways.stet define words and the ways that they add. matching.stet and proofs/ have the other terms and lemmas that the proofs use. `stet doc FILE --code` prints a file without its proofs.
 
 ## Where the proofs stop
-- **Other characters.** What's dialed for a digit, an accented letter or punctuation, and which letters have no key, comes from Unicode's tables and a short one in letters.stet. Apart from refusing �, the proofs take those answers as they come, so a name's digits above mean the ones that those tables give. They're only tested: on all of ASCII, and on every digit, accented Latin letter, special form such as Ⅱ or ₂, space, punctuation mark, symbol and ordinary letter of another script. One of those tests, test/accents.py, needs Python.
+- **Other characters.** What's dialed for a digit, an accented letter or punctuation, and which letters have no key, comes from Unicode's tables and a short one in letters.stet. A mistake there could lose or refuse a name, and no proof would notice. The tables are tested on all of ASCII, and on every digit, accented form of a to z, special form such as Ⅱ or ₂, space, punctuation mark, symbol and ordinary letter of another script. One of those tests, test/accents.py, needs Python.
 - **What divides words.** The proofs also take Unicode's word for what's white space or a dash, and use the tables above for a word's plain letters. Which characters divide words is tested on all of Unicode.
 - **The wording of failures** is only tested.
 - **Your arguments.** The ranges of an id, a digit, a menu size and a limit are checked at run time, and one that's out of range panics. So does giving `left_out` any menu but the call's current one. An id from an answer is proved to be in range.
