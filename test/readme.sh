@@ -3,14 +3,6 @@
 set -eu
 . test/support/new_project.sh
 
-# Prints the block that has this language and this number among those.
-readme_block() {
-  awk -v start='```'"$1" -v wanted="$2" '
-    /^```/ { is_wanted = $0 == start && ++seen == wanted; next }
-    is_wanted
-  ' "$package/README.md"
-}
-
 grep -Fq '`stet add PATH/TO/THIS/FOLDER clinic/keypad`' "$package/README.md" ||
   fail "the README gives another command than the one that add_package runs"
 

@@ -25,3 +25,11 @@ add_package() {
     fail "stet add reported a problem"
   fi
 }
+
+# Prints the README's block that has this language and this number among those.
+readme_block() {
+  awk -v start='```'"$1" -v wanted="$2" '
+    /^```/ { is_wanted = $0 == start && ++seen == wanted; next }
+    is_wanted
+  ' "$package/README.md"
+}
