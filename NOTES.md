@@ -9,7 +9,7 @@
 3. I get a menu as soon as my matches fit in one, or more digits couldn't separate them, and no sooner unless I say that I've finished.
 4. I'm offered near misses only when nothing matches what I dialed, and they're all the entries that are one wrong digit away.
 5. A name is read back exactly as it was written.
-6. When I add the package to my project as the README says, that succeeds, and nothing is reported as an error or as not ready, even on a machine that has never proved it.
+6. When I add the package to my project as the README says, that succeeds, nothing is reported as an error or as not ready, and I can prove and release my program, even on a machine that has never proved it.
 7. All that the README calls proved stays proved.
 8. No directory is packed with � in any of its names.
 9. Word search never loses an exact match or moves it down. If finishing gives me a menu without it, then with it the same digits, menu size and limit give a menu that starts with that very list.

@@ -15,9 +15,15 @@ pub type Name = clinic(Text) | person(Text, Text)
 // Why a name can't be dialed.
 pub type Flaw = no_key_for(Char) | nothing_to_dial
 
+// A spec or a lemma has to read a Str parameter by this. No real text is too long for `char_list`,
+// but a proof's may be. Without the test, proofs pass here and fail in a host (slow/release.sh).
+pub spec fn characters_of(text: Str) -> [Char] {
+  if text.size <= Size.max_items() { text.char_list() } else { [] }
+}
+
 // The keys that a caller presses to spell some text.
 pub spec fn keys_of(text: Str) -> [Digit] {
-  text.char_list().flat_map(character => letters.keys_for(character) else [])
+  characters_of(text).flat_map(character => letters.keys_for(character) else [])
 }
 
 // Whether all of a name's letters have keys, and there's at least one key to press.
@@ -30,7 +36,7 @@ pub spec fn can_be_dialed(name: Name) -> Bool {
 }
 
 pub spec fn has_keys(text: Str) -> Bool {
-  every character in text.char_list() { letters.keys_for(character) is not none }
+  every character in characters_of(text) { letters.keys_for(character) is not none }
 }
 
 // Whether that's a true reason to refuse the name.
@@ -47,7 +53,7 @@ pub spec fn has_flaw(name: Name, flaw: Flaw) -> Bool {
 }
 
 spec fn lacks_key_for(text: Str, letter: Char) -> Bool {
-  text.char_list().has(letter) and letters.keys_for(letter) is none
+  characters_of(text).has(letter) and letters.keys_for(letter) is none
 }
 
 // Whether these are the parts of that name.

@@ -4,7 +4,7 @@ part proofs/words
 import unicode
 
 import ./letters { Digit }
-import ./spelling { Spelling, has_keys }
+import ./spelling { Spelling, characters_of, has_keys }
 
 // The lower-case letters and digits that are dialed for a word, such as "oneill" for O'Neill.
 pub type Word = List<PlainByte>
@@ -13,7 +13,7 @@ pub type PlainByte = u8 where it is 'a'..='z' | '0'..='9'
 pub spec fn words_of(text: Str) -> [Word] {
   opaque
 
-  words_among(text.char_list())
+  words_among(characters_of(text))
 }
 
 spec fn words_among(characters: [Char]) -> [Word] {
@@ -47,10 +47,10 @@ pub spec fn keys_of_words(all: [Word]) -> [Digit] { all.flat_map(word => keys_of
 pub fn split(text: Str) -> List<Word> {
   claim result == words_of(text)
 
-  proof reading_finds_words([], text.char_list())
+  proof reading_finds_words([], characters_of(text))
   var words = List<Word>(), word: Word = []
   for character in text.chars {
-    invariant words + words_from(word, _rest.char_list()) == words_of(text)
+    invariant words + words_from(word, characters_of(_rest)) == words_of(text)
 
     if character is 'a'..='z' | 'A'..='Z' {
       word.push(u8(Int(character)).lower_ascii())

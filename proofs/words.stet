@@ -52,8 +52,8 @@ proof fn reading_keeps_keys(word: Word, rest: [Char]) {
 pub proof fn have_every_key(text: Str) {
   claim keys_of_words(words_of(text)) == spelling.keys_of(text)
 
-  reading_finds_words([], text.char_list())
-  reading_keeps_keys([], text.char_list())
+  reading_finds_words([], characters_of(text))
+  reading_keeps_keys([], characters_of(text))
 }
 
 proof fn one_more_item(items: [Text], at: Int) {
