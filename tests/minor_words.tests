@@ -1,0 +1,46 @@
+// Names that a caller dials without some of their minor words.
+import keypad { Directory, Entry, WordSearch, person }
+
+fn searchable(entries: [Entry], minor_words: [Text]) -> Directory {
+  keypad.pack(entries, WordSearch { minor_words })
+}
+
+test "a person is found without the minor words at either end of a name, or at both" {
+  entries = [person("Dr. Mary Ann", "Smith"), person("Jan", "van der Berg, MD, PhD")]
+  directory = searchable(entries, ["dr", "md", "phd", "van der"])
+  for (digits, id) in [
+    ("627926676484", 0),    // MARYANNSMITH
+    ("764846279266", 0),    // SMITHMARYANN
+    ("37627926676484", 0),  // DRMARYANNSMITH
+    ("8263372374526", 1),   // VANDERBERGJAN
+    ("237463743526", 1),    // BERGMDPHDJAN
+    ("2374526", 1),         // BERGJAN
+  ] {
+    expect directory.dial(digits).answer() == :menu([id])
+  }
+
+  // DRSMITH, DERBERGJAN and MDJAN
+  expect directory.dial(each("3776484", "3372374526", "63526")).answer() is :no_match
+  expect searchable(entries, []).dial("627926676484").answer() is :no_match
+}
+
+test "a name without its title is ordered and limited like any other way by word" {
+  entries = [
+    person("Dr. Mary Ann", "Smith, MD"),
+    person("Mary Ann", "Smithson"),
+    person("Mary Ann", "Smith"),
+    person("Prof. Mary Ann", "Smithers"),
+  ]
+  directory = searchable(entries, ["dr", "md", "prof"])
+  call = directory.dial("627926676484")
+  expect call.match_count() == 4 and call.answer() == :menu([2, 1, 0, 3])
+  expect directory.dial("627926676481").answer() == :near_misses([2, 1, 0, 3])
+
+  limited = directory.dial("627926676484", menu_size: 2, longest_menu: 2)
+  expect limited.finish() == :menu([2, 1, 0]) and limited.left_out(limited.finish()) == 1
+}
+
+test "an alias is found without its title" {
+  entry = person("Polly", "Jones", [:person("Dr. Mary Ann", "Smith")])
+  expect searchable([entry], ["dr"]).dial("627926676484").answer() == :menu([0])
+}
