@@ -32,15 +32,40 @@ spec fn spell_by_word(keys: [Digit], name: Name, minor: [Word]) -> Bool {
         not minor.has(all[at]) and keys == words.keys_of_words(all[at..] + all[..at])
       }
     }
-    :person(given, surname) => any first in whole_or_one_word(given, minor) {
-      any last in whole_or_one_word(surname, minor) { keys == first + last or keys == last + first }
+    :person(given, surname) =>
+      stand_for_both(keys, given, surname, minor) or stand_for_both(keys, surname, given, minor)
+  }
+}
+
+spec fn stand_for_both(keys: [Digit], first: Str, last: Str, minor: [Word]) -> Bool {
+  any cut in 0..=keys.size {
+    stand_for(keys[..cut], first, minor) and stand_for(keys[cut..], last, minor)
+  }
+}
+
+// Whether the keys may be dialed for a given name or a surname.
+spec fn stand_for(keys: [Digit], text: Str, minor: [Word]) -> Bool {
+  opaque
+
+  keys == keys_of(text) or spell_enough(keys, words.words_of(text), minor)
+}
+
+spec fn spell_enough(keys: [Digit], all: [Word], minor: [Word]) -> Bool {
+  any start in 0..all.size {
+    any end in start + 1..=all.size {
+      is_enough(all, start, end, minor) and keys == words.keys_of_words(all[start..end])
     }
   }
 }
 
-spec fn whole_or_one_word(text: Str, minor: [Word]) -> [List<Digit>] {
-  [keys_of(text)]
-    + words.words_of(text).filter(word => not minor.has(word)).map(word => words.keys_of_word(word))
+// Whether a caller may dial just the words from `start` up to `end` of a given name or a surname.
+spec fn is_enough(all: [Word], start: Int, end: Int, minor: [Word]) -> Bool {
+  require 0 <= start < end <= all.size
+
+  skips_titles = not minor.has(all[start]) and every at in 0..start { minor.has(all[at]) }
+  skips_degrees = not minor.has(all[end - 1]) and every at in end..all.size { minor.has(all[at]) }
+  ((start == 0 or skips_titles) and (end == all.size or skips_degrees))
+    or (end == start + 1 and not minor.has(all[start]))
 }
 
 spec fn Directory.is_way_to(self, id: Int, keys: [Digit]) -> Bool {
@@ -72,6 +97,45 @@ pub proof fn a_spelled_name_is_never_lost(call: Call, id: Int, keys: [Digit]) {
 
   call.directory.names_are_ways(id, keys)
   call.is_counted(id, keys, :exact)
+}
+
+// Whether a person's name is written as it's known, but for minor titles and degrees.
+spec fn is_known_as(written: Name, known: Name, minor: [Word]) -> Bool {
+  written is :person(written_given, written_surname)
+    and known is :person(given, surname)
+    and only_adds_titles(words.words_of(written_given), words.words_of(given), minor)
+    and only_adds_degrees(words.words_of(written_surname), words.words_of(surname), minor)
+}
+
+// The name's own first word can't be minor too, or it couldn't be told from a title.
+spec fn only_adds_titles(all: [Word], own: [Word], minor: [Word]) -> Bool {
+  if own.is_empty() or all.size <= own.size { return all == own }
+  start = all.size - own.size
+  all[start..] == own and not minor.has(own[0]) and every at in 0..start { minor.has(all[at]) }
+}
+
+// The name's own last word can't be minor too, or it couldn't be told from a degree.
+spec fn only_adds_degrees(all: [Word], own: [Word], minor: [Word]) -> Bool {
+  if own.is_empty() or all.size <= own.size { return all == own }
+  all[..own.size] == own
+    and not minor.has(own[own.size - 1])
+    and every at in own.size..all.size { minor.has(all[at]) }
+}
+
+// Whoever spells a person's whole name is offered them, whatever titles and degrees they have.
+pub proof fn no_title_or_degree_hides_a_person(call: Call, id: Int, written: Name, known: Name) {
+  require call.directory.entries.get(id) is some(entry)
+    and (written == entry.name or entry.aliases.has(written))
+  require call.directory.word_search is some(search)
+    and is_known_as(written, known, words.minor_in(search))
+  require spell(call.dialed, known)
+  claim call.finish() is :menu(ids) and ids.has(id)
+
+  if call.directory.word_search is some(search) {
+    known_name_is_a_way(call.dialed, written, known, words.minor_in(search))
+  }
+
+  a_spelled_name_is_never_lost(call, id, call.dialed)
 }
 
 // After one slip, the name is still offered, unless the digits now start some name exactly.

@@ -116,22 +116,93 @@ proof fn ways_by_word_spell_name(name: Name, keys: [Digit], minor: [Word]) {
     :person(given, surname) => {
       givens = word_ways.short_forms(words.words_of(given), minor)
       surnames = word_ways.short_forms(words.words_of(surname), minor)
-      forms_agree(given, minor)
-      forms_agree(surname, minor)
+      both_forms_agree(keys, given, surname, minor)
+      both_forms_agree(keys, surname, given, minor)
       word_ways.pairs_are([keys_of(given)], surnames, keys)
       word_ways.pairs_are(givens, [keys_of(surname)] + surnames, keys)
     }
   }
 }
 
-// A name's only word is the whole of it, so it doesn't need to be a short form.
-proof fn forms_agree(text: Str, minor: [Word]) {
-  spec forms = [keys_of(text)] + word_ways.short_forms(words.words_of(text), minor)
+spec fn forms_of(text: Str, minor: [Word]) -> [List<Digit>] {
+  [keys_of(text)] + word_ways.short_forms(words.words_of(text), minor)
+}
 
-  claim whole_or_one_word(text, minor) == forms
-    or whole_or_one_word(text, minor) == forms + [keys_of(text)]
+proof fn both_forms_agree(keys: [Digit], first: Str, last: Str, minor: [Word]) {
+  claim stand_for_both(keys, first, last, minor) == any head in forms_of(first, minor) {
+    any tail in forms_of(last, minor) { keys == head + tail }
+  }
 
+  prove every cut in 0..=keys.size {
+    stand_for(keys[..cut], first, minor) == forms_of(first, minor).has(keys[..cut])
+      and stand_for(keys[cut..], last, minor) == forms_of(last, minor).has(keys[cut..])
+      and keys == keys[..cut] + keys[cut..]
+  } by {
+    forms_agree(keys[..cut], first, minor)
+    forms_agree(keys[cut..], last, minor)
+  }
+
+  cut_somewhere(keys, forms_of(first, minor), forms_of(last, minor))
+}
+
+proof fn cut_somewhere(keys: [Digit], heads: [List<Digit>], tails: [List<Digit>]) {
+  claim (any cut in 0..=keys.size { heads.has(keys[..cut]) and tails.has(keys[cut..]) })
+    == any head in heads {
+      any tail in tails { keys == head + tail }
+    }
+
+  prove every cut in 0..=keys.size { keys == keys[..cut] + keys[cut..] }
+  prove every head in heads {
+    every tail in tails {
+      if keys == head + tail { keys[..head.size] == head and keys[head.size..] == tail }
+    }
+  }
+}
+
+proof fn forms_agree(keys: [Digit], text: Str, minor: [Word]) {
+  claim stand_for(keys, text, minor) == forms_of(text, minor).has(keys)
+
+  unfold stand_for(keys, text, minor)
   words.have_every_key(text)
+}
+
+proof fn these_words_do(all: [Word], start: Int, end: Int, minor: [Word]) {
+  require 0 <= start < end <= all.size and is_enough(all, start, end, minor)
+  claim spell_enough(words.keys_of_words(all[start..end]), all, minor)
+}
+
+proof fn known_name_is_a_way(keys: [Digit], written: Name, known: Name, minor: [Word]) {
+  require is_known_as(written, known, minor) and spell(keys, known)
+  claim spell_by_word(keys, written, minor)
+
+  if written is :person(written_given, written_surname) and known is :person(given, surname) {
+    own_words_are_enough(written_given, given, minor)
+    own_words_are_enough(written_surname, surname, minor)
+    (first, last) = (keys_of(given), keys_of(surname))
+    if keys == first + last {
+      prove keys[..first.size] == first and keys[first.size..] == last
+    } else {
+      prove keys[..last.size] == last and keys[last.size..] == first
+    }
+  }
+}
+
+proof fn own_words_are_enough(written: Str, known: Str, minor: [Word]) {
+  spec all = words.words_of(written)
+  spec own = words.words_of(known)
+
+  require only_adds_titles(all, own, minor) or only_adds_degrees(all, own, minor)
+
+  claim stand_for(keys_of(known), written, minor)
+
+  unfold stand_for(keys_of(known), written, minor)
+  words.have_every_key(known)
+  words.have_every_key(written)
+  if all != own {
+    start = if only_adds_titles(all, own, minor) { all.size - own.size } else { 0 }
+    prove all[start..start + own.size] == own
+    these_words_do(all, start, start + own.size, minor)
+  }
 }
 
 proof fn ways_spell_names(all: [Name], keys: [Digit]) {

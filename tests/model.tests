@@ -39,18 +39,31 @@ fn ways_by_word(name: Name, minor: [Text]) -> List<Text> {
         if not minor.has(words[0]) { ways.push(digits_for(words.join(""))) }
       }
     }
-    :person(given, surname) => for first in whole_or_one_word(given, minor) {
-      for last in whole_or_one_word(surname, minor) {
-        ways.append(ways_to_dial(:person(first, last)))
-      }
+    :person(given, surname) => for first in forms_of(given, minor) {
+      for last in forms_of(surname, minor) { ways.append(ways_to_dial(:person(first, last))) }
     }
   }
 
   ways
 }
 
-fn whole_or_one_word(text: Str, minor: [Text]) -> List<Text> {
-  words_in(text).filter(word => not minor.has(word)) + ["{text}"]
+fn forms_of(text: Str, minor: [Text]) -> List<Text> {
+  words = words_in(text)
+  major = words.filter(word => not minor.has(word))
+  if major.is_empty() { return ["{text}"] }
+
+  no_start = without_start(words, minor)
+  runs = [words, no_start, without_end(words, minor), without_end(no_start, minor)]
+  Set.of(major + runs.map(run => run.join(""))).keys()
+}
+
+fn without_start(take words: List<Text>, minor: [Text]) -> List<Text> {
+  while minor.has(words[0]) { _ = words.remove(0) }
+  words
+}
+
+fn without_end(words: [Text], minor: [Text]) -> List<Text> {
+  without_start(words.reversed(), minor).reversed()
 }
 
 // The model only knows these dividers, and only knows 王 as a reason to refuse a minor word.

@@ -290,3 +290,22 @@ test "no limit keeps an entry from a caller who dials it in full, in any way" (s
     }
   }
 }
+
+// The directory has the titles and degrees, and the caller only knows the name.
+test "no minor title or degree hides a person's whole name, in either order" (seed: u32) {
+  var rng = random.new(seed)
+  words = List.filled_by(4, _ => "{crowded_word(edit rng)}{varied_word(edit rng)}")
+  given = "{words[0]} {phrase(edit rng, words)}"
+  surname = "{phrase(edit rng, words)} {words[1]}"
+  titles = ["", "Dr. ", "Prof. Dr. "][rng.below(3)]
+  degrees = ["", ", R.N.", " (RN, PhD)"][rng.below(3)]
+  written = Name.person(titles + given, surname + degrees)
+
+  entries = [Entry { name: written }, keypad.person("Al", "Ng", [written])]
+  directory = keypad.pack(entries, WordSearch { minor_words: ["dr prof", "rn phd"] })
+  for digits in spellings_of(keypad.person(given, surname)) {
+    expect offered(directory.dial(digits, menu_size: 1, longest_menu: 1).finish()).sorted()
+      == [0, 1]
+    expect directory.dial(digits).match_count() == 2
+  }
+}
