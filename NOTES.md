@@ -14,6 +14,7 @@
 8. No directory is packed with � in any of its names.
 9. Word search never loses an exact match or moves it down. If finishing gives me a menu without it, then with it the same digits, menu size and limit give a menu that starts with that very list.
 10. With word search off, which it is unless the host asks for it, only whole names and aliases match. Turning it on changes no refusal.
+11. With word search on, a minor title before a given name or a minor degree after a surname never stops me finding that person by their whole name, in either order, unless the name's own word beside it is minor too.
 
 ## Other rules
 - A caller who has no more to dial can finish, and is offered whatever matches by then, even if that's more than the menu size. Only the host's limit shortens it.
@@ -34,8 +35,9 @@
 - Only those very characters divide words. A minus sign, a soft hyphen, a zero-width space, a full-width comma and the brackets of ⑴ don't.
 - A clinic can be dialed from any word to its end, and then on through the words before that one.
 - A person can be dialed by the whole given name or one of its words, with the whole surname or one of its words, in either order. An entry's name and its aliases aren't mixed.
+- A given name or a surname can also be dialed without all the minor words at its start, without all those at its end, or without both. Skipping only some of those, or one in the middle, isn't a way.
 - If a person has no given name or no surname, one word of the other is a whole way to dial them.
-- A minor word can't start a clinic unless it's the first word, or stand in for a longer given name or surname. It's dialed wherever else it falls.
+- A minor word can't start a clinic unless it's the first word, or stand in for a longer given name or surname. It's dialed wherever no rule lets it be skipped.
 - Words are compared with minor words by the plain letters and digits that are dialed for them, and not by their keys.
 - An item on the list of minor words is divided as a name is. If it would be refused as a name, none of it counts, so "of 王" doesn't make "of" minor.
 - A list first has the entries that match without word search, in the same order as then. Next come those with a new way dialed to its end, and then the rest, each in the directory's order. Near misses are ordered alike.

@@ -80,8 +80,8 @@ Each name and alias is still dialed as before, and gains more ways of its own.
 
 - **Words** are divided by white space, by hyphens and dashes, and by / & + , ( ). So O'Neill and E.N.T. are one word each.
 - **A clinic** can be dialed from any word to its end, and then on through the words before. "North Heart Center" is also HEARTCENTERNORTH and CENTERNORTHHEART.
-- **A person** can be dialed by the whole given name or one of its words, with the whole surname or one of its words, in either order.
-- **A minor word** can't start a clinic unless it comes first, or stand in for a longer given name or surname. It's still dialed wherever else it falls. Words are compared by their plain letters and digits, so case, accents and punctuation don't matter. An item such as "de la" gives two minor words, and **one that would be refused as a name is ignored.**
+- **A person** can be dialed by the whole given name or one of its words, with the whole surname or one of its words, in either order. Each of the two can also be dialed without all the minor words at its start, without all those at its end, or without both. So if "dr" and "md" are minor, MARYANNSMITH finds "Dr. Mary Ann" "Smith, MD".
+- **A minor word** can't start a clinic unless it comes first, or stand in for a longer given name or surname. It's still dialed, except where it can be skipped as above. Words are compared by their plain letters and digits, so case, accents and punctuation don't matter. An item such as "de la" gives two minor words, and **one that would be refused as a name is ignored.**
 - **A list** first has the entries that match without word search, in the same order. Then come those with a new way dialed to its end, and then the rest, each in the directory's order. Near misses are ordered alike.
 
 A new way counts like any other for matches, menus and near misses. So a caller may need more digits before a menu is due, and gets a match by word where there would have been only near misses.
@@ -150,6 +150,7 @@ They share one gap. For a character other than a to z in either case, a space or
 - **Limits.** Up to the limit, a menu has the same entries in the same order as with none. Of the later entries it keeps just those that have been dialed in full, however many that is, so **a limit isn't a maximum length.** A menu's entries and `left_out` add up to `match_count`, and `left_out` is 0 for any other answer. A limit changes nothing else.
 - **Near misses** are offered only when nothing matches, and are just the entries that would match if one digit were different. `press` and `answer` offer them once they fit in a menu or couldn't be separated by more digits. A caller gets `:no_match` exactly when there's no match and no near miss, and no later digit changes that.
 - **Word search** adds just the ways given above, and dividing a name into words loses none of its keys. It never loses an exact match or moves it down: if `finish` gives a menu without it, then with it the same digits, menu size and limit give a menu that starts with that very list.
+- **Titles and degrees.** With word search on, minor words before a given name or after a surname never keep a person from a caller who dials the rest in full, in either order. That holds if the name's own word beside them isn't minor too.
 - **Spellings.** `entry` and `name` give back every name as it was written.
 - **Refusals.** `pack` fails exactly when a name has �, a letter with no key, or nothing to dial, and it names the first such entry, with a reason that's true of it. No directory is packed with � in any name or alias. `dial` fails exactly when it's given something other than digits.
 - **Keys.** Each letter from a to z, in either case, is on its standard key.

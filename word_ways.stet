@@ -27,10 +27,24 @@ pub spec fn later_starts(all: [Word], minor: [Word]) -> [List<Digit>] {
   })
 }
 
-// The keys of each word that may be dialed in place of a longer given name or surname.
+// The keys that may be dialed in place of a longer given name or surname.
 pub spec fn short_forms(all: [Word], minor: [Word]) -> [List<Digit>] {
   if all.size <= 1 { return [] }
-  all.filter(word => not minor.has(word)).map(word => keys_of_word(word))
+  major_words(all, minor).map(word => keys_of_word(word)) + trimmed_forms(all, minor)
+}
+
+pub spec fn major_words(all: [Word], minor: [Word]) -> [Word] {
+  all.filter(word => not minor.has(word))
+}
+
+// The keys without the minor words at the start, without those at the end, and without both. A
+// single word that's left is a short form already.
+pub spec fn trimmed_forms(all: [Word], minor: [Word]) -> [List<Digit>] {
+  first = all.find_where(word => not minor.has(word)) else return []
+  last = all.find_last_where(word => not minor.has(word)) else return []
+  (if 0 < first < all.size - 1 { [keys_of_words(all[first..])] } else { [] })
+    + (if 0 < last < all.size - 1 { [keys_of_words(all[..=last])] } else { [] })
+    + (if 0 < first < last < all.size - 1 { [keys_of_words(all[first..=last])] } else { [] })
 }
 
 // Each of the one with each of the other, in both orders.
@@ -82,6 +96,20 @@ fn stand_ins(all: [Word], minor: MinorWords) -> List<List<Digit>> {
     if not minor.has(word) { forms.push(dial(all[at..=at])) }
   }
 
+  forms.append(trimmed(all, minor))
+  forms
+}
+
+fn trimmed(all: [Word], minor: MinorWords) -> List<List<Digit>> {
+  claim result == trimmed_forms(all, minor_in(minor.search))
+
+  first = all.find_where(word => not minor.has(word)) else return []
+  last = all.find_last_where(word => not minor.has(word)) else return []
+
+  var forms = List<List<Digit>>()
+  if 0 < first < all.size - 1 { forms.push(dial(all[first..])) }
+  if 0 < last < all.size - 1 { forms.push(dial(all[..=last])) }
+  if 0 < first < last < all.size - 1 { forms.push(dial(all[first..=last])) }
   forms
 }
 

@@ -36,3 +36,10 @@ test "a minor word doesn't stand in for a longer name, but can be a whole one" {
   expect adds(:person("Anh Thu", "La"), "ANHLA LAANH THULA LATHU", ["de la"])
   expect adds(:person("Jo Al", "De La"), "JODELA DELAJO ALDELA DELAAL", ["de la"])
 }
+
+test "a name is dialed without its first minor words, its last or both, and no way is added twice" {
+  expect adds(:person("Dr. Jo", "Li MD"), "DRJOLI LIDRJO JOLIMD LIMDJO JOLI LIJO", ["dr md"])
+  expect adds(:person("A", "de G y J MD"), "AG GA AJ JA AGYJMD GYJMDA ADEGYJ DEGYJA AGYJ GYJA", [
+    "de y md",
+  ])
+}

@@ -164,11 +164,53 @@ proof fn forms_agree(keys: [Digit], text: Str, minor: [Word]) {
 
   unfold stand_for(keys, text, minor)
   words.have_every_key(text)
+  all = words.words_of(text)
+  if word_ways.short_forms(all, minor).has(keys) { short_form_is_enough(keys, all, minor) }
+  prove every start in 0..all.size {
+    every end in start + 1..=all.size {
+      if is_enough(all, start, end, minor) {
+        forms_of(text, minor).has(words.keys_of_words(all[start..end]))
+      }
+    }
+  } by {
+    enough_is_a_form(all, start, end, minor)
+  }
+}
+
+proof fn short_form_is_enough(keys: [Digit], all: [Word], minor: [Word]) {
+  require word_ways.short_forms(all, minor).has(keys)
+  claim spell_enough(keys, all, minor)
+
+  if all.find_where(word => not minor.has(word) and words.keys_of_word(word) == keys) is some(at) {
+    prove all[at..at + 1] == [all[at]]
+    these_words_do(all, at, at + 1, minor)
+  } else if all.find_where(word => not minor.has(word)) is some(first)
+      and all.find_last_where(word => not minor.has(word)) is some(last) {
+    prove word_ways.trimmed_forms(all, minor).has(keys)
+    these_words_do(all, first, all.size, minor)
+    these_words_do(all, 0, last + 1, minor)
+    these_words_do(all, first, last + 1, minor)
+  }
 }
 
 proof fn these_words_do(all: [Word], start: Int, end: Int, minor: [Word]) {
   require 0 <= start < end <= all.size and is_enough(all, start, end, minor)
   claim spell_enough(words.keys_of_words(all[start..end]), all, minor)
+}
+
+proof fn enough_is_a_form(all: [Word], start: Int, end: Int, minor: [Word]) {
+  require 0 <= start < end <= all.size and is_enough(all, start, end, minor)
+  claim all[start..end] == all
+    or word_ways.short_forms(all, minor).has(words.keys_of_words(all[start..end]))
+
+  if end == start + 1 {
+    prove all[start..end] == [all[start]]
+    prove all.size == 1 or word_ways.major_words(all, minor).has(all[start])
+  } else if end - start < all.size {
+    prove start == 0 or all.find_where(word => not minor.has(word)) == start
+    prove end == all.size or all.find_last_where(word => not minor.has(word)) == end - 1
+    prove word_ways.trimmed_forms(all, minor).has(words.keys_of_words(all[start..end]))
+  }
 }
 
 proof fn known_name_is_a_way(keys: [Digit], written: Name, known: Name, minor: [Word]) {
