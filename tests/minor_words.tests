@@ -1,5 +1,5 @@
 // Names that a caller dials without some of their minor words.
-import keypad { Directory, Entry, WordSearch, person }
+import keypad { Directory, Entry, WordSearch, clinic, person }
 
 fn searchable(entries: [Entry], minor_words: [Text]) -> Directory {
   keypad.pack(entries, WordSearch { minor_words })
@@ -43,4 +43,41 @@ test "a name without its title is ordered and limited like any other way by word
 test "an alias is found without its title" {
   entry = person("Polly", "Jones", [:person("Dr. Mary Ann", "Smith")])
   expect searchable([entry], ["dr"]).dial("627926676484").answer() == :menu([0])
+}
+
+test "a caller can add the site to a department, with or without the minor word between them" {
+  sites = ["Lakeside", "North", "East", "Riverside", "Hilltop", "West"]
+  directory = searchable(sites.map(site => clinic("{site} Cardiology Clinic")), ["clinic"])
+  call = directory.dial("2273465649")  // CARDIOLOGY
+  expect call.answer() == :listen and call.match_count() == 6
+
+  // CARDIOLOGYL, CARDIOLOGYLA and CARDIOLOGYCLINICL
+  for digits in ["22734656495", "227346564952", "22734656492546425"] {
+    expect directory.dial(digits).answer() == :menu([0])
+  }
+
+  expect directory.dial("22734656495153").answer() == :near_misses([0])
+}
+
+test "a clinic is dialed with all of its minor words or with none" {
+  entries = [clinic("The Center of Sleep Medicine"), clinic("The Clinic")]
+  directory = searchable(entries, ["the", "of", "clinic"])
+  for (digits, id) in [
+    ("23683775337", 0),          // CENTERSLEEP
+    ("6334246323683775337", 0),  // MEDICINECENTERSLEEP
+    ("2368376375337", 0),        // CENTEROFSLEEP
+    ("843254642", 1),            // THECLINIC
+  ] {
+    expect directory.dial(digits).answer() == :menu([id])
+  }
+
+  // THECENTERSLEEP and CLINIC
+  expect directory.dial(each("84323683775337", "254642")).answer() is :no_match
+}
+
+test "a clinic's alias is dialed in full without its minor words, so no limit leaves it out" {
+  entries = [clinic("North Eye Surgery"), clinic("Optics", ["The Eye Clinic"])]
+  directory = searchable(entries + [entries[1]], ["the", "clinic"])
+  expect directory.dial("393").answer() == :menu([1, 2, 0])
+  expect directory.dial("393", menu_size: 1, longest_menu: 1).finish() == :menu([1, 2])
 }
