@@ -28,12 +28,17 @@ spec fn spell_by_word(keys: [Digit], name: Name, minor: [Word]) -> Bool {
   match name {
     :clinic(text) => {
       all = words.words_of(text)
-      any at in 1..all.size {
-        not minor.has(all[at]) and keys == words.keys_of_words(all[at..] + all[..at])
-      }
+      go_round(keys, all, minor) or go_round(keys, all.filter(word => not minor.has(word)), minor)
     }
     :person(given, surname) =>
       stand_for_both(keys, given, surname, minor) or stand_for_both(keys, surname, given, minor)
+  }
+}
+
+// Whether the keys start at a word that isn't minor, and go round through all the others.
+spec fn go_round(keys: [Digit], all: [Word], minor: [Word]) -> Bool {
+  any at in 0..all.size {
+    not minor.has(all[at]) and keys == words.keys_of_words(all[at..] + all[..at])
   }
 }
 

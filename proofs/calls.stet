@@ -112,7 +112,10 @@ proof fn ways_by_word_spell_name(name: Name, keys: [Digit], minor: [Word]) {
   claim spell(keys, name) or ways_by_word(name, minor).has(keys) == spell_by_word(keys, name, minor)
 
   match name {
-    :clinic(text) => word_ways.later_starts_are(words.words_of(text), minor, keys)
+    :clinic(text) => {
+      words.have_every_key(text)
+      word_ways.later_starts_are(words.words_of(text), minor, keys)
+    }
     :person(given, surname) => {
       givens = word_ways.short_forms(words.words_of(given), minor)
       surnames = word_ways.short_forms(words.words_of(surname), minor)

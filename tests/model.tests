@@ -32,11 +32,15 @@ fn ways_by_word(name: Name, minor: [Text]) -> List<Text> {
   var ways = List<Text>()
   match name {
     :clinic(text) => {
-      var words = words_in(text)
+      var words = words_in(text), major = words.filter(word => not minor.has(word))
       for _ in 1..words.size {
-        first = words.remove(0)
-        words.push(first)
+        rotate(edit words)
         if not minor.has(words[0]) { ways.push(digits_for(words.join(""))) }
+      }
+
+      for _ in 0..major.size {
+        ways.push(digits_for(major.join("")))
+        rotate(edit major)
       }
     }
     :person(given, surname) => for first in forms_of(given, minor) {
@@ -45,6 +49,11 @@ fn ways_by_word(name: Name, minor: [Text]) -> List<Text> {
   }
 
   ways
+}
+
+fn rotate(edit words: List<Text>) {
+  first = words.remove(0)
+  words.push(first)
 }
 
 fn forms_of(text: Str, minor: [Text]) -> List<Text> {

@@ -39,9 +39,17 @@ pub fn ways_by_word(entry: Entry) -> List<Text> {
   var ways = List<Text>()
   for name in [entry.name] + entry.aliases {
     match name {
-      :clinic(text) => for at, byte in text.bytes {
-        if byte != ' ' or text[at..].words().first() == minor_word { continue }
-        ways.push(invented.digits_of(Name.clinic(text[at..] + text[..at])))
+      :clinic(text) => {
+        for at, byte in text.bytes {
+          if byte != ' ' or text[at..].words().first() == minor_word { continue }
+          ways.push(invented.digits_of(Name.clinic(text[at..] + text[..at])))
+        }
+
+        major = text.words().filter(word => word != minor_word)
+        if major.size == text.words().count() { continue }
+        for at in 0..major.size {
+          ways.push(invented.digits_of(Name.clinic((major[at..] + major[..at]).join(""))))
+        }
       }
       :person(given, surname) => for first in given.split(' ').list() + [given[..]] {
         for last in surname.split('-').list() + [surname[..]] {
