@@ -34,6 +34,7 @@
 - Words are divided by Unicode's white space and dash punctuation, and by / & + , ( ). A piece with nothing to dial isn't a word.
 - Only those very characters divide words. A minus sign, a soft hyphen, a zero-width space, a full-width comma and the brackets of ⑴ don't.
 - A clinic can be dialed from any word to its end, and then on through the words before that one.
+- A clinic can also be dialed without any of its minor words, from any word that remains and round in the same way. Skipping only some of them isn't a way. If every word is minor, that adds nothing.
 - A person can be dialed by the whole given name or one of its words, with the whole surname or one of its words, in either order. An entry's name and its aliases aren't mixed.
 - A given name or a surname can also be dialed without all the minor words at its start, without all those at its end, or without both. Skipping only some of those, or one in the middle, isn't a way.
 - If a person has no given name or no surname, one word of the other is a whole way to dial them.

@@ -7,7 +7,7 @@ import ./words { MinorWords, Word, keys_of_word, keys_of_words, minor_in, words_
 
 pub spec fn ways_by_word(name: Name, minor: [Word]) -> [List<Digit>] {
   match name {
-    :clinic(text) => later_starts(words_of(text), minor)
+    :clinic(text) => later_starts(words_of(text), minor) + major_starts(words_of(text), minor)
     :person(given, surname) => pairs([keys_of(given)], short_forms(words_of(surname), minor))
       + pairs(
         short_forms(words_of(given), minor),
@@ -25,6 +25,14 @@ pub spec fn later_starts(all: [Word], minor: [Word]) -> [List<Digit>] {
       []
     }
   })
+}
+
+// The same with the minor words left out, from each word that remains. If there are none to leave
+// out, these would only repeat the clinic's other ways.
+pub spec fn major_starts(all: [Word], minor: [Word]) -> [List<Digit>] {
+  major = major_words(all, minor)
+  if major == all { return [] }
+  range_list(0, major.size).map(at => keys_of_words(major[at..]) + keys_of_words(major[..at]))
 }
 
 // The keys that may be dialed in place of a longer given name or surname.
@@ -58,7 +66,10 @@ pub fn of(name: Name, minor: MinorWords) -> List<List<Digit>> {
   claim result == ways_by_word(name, minor_in(minor.search))
 
   match name {
-    :clinic(text) => of_clinic(words.split(text), minor)
+    :clinic(text) => {
+      all = words.split(text)
+      from_later_words(all, minor) + without_minor_words(all, minor)
+    }
     :person(given, surname) => {
       (given_words, surname_words) = (words.split(given), words.split(surname))
       if given_words.size <= 1 and surname_words.size <= 1 { return [] }
@@ -71,7 +82,7 @@ pub fn of(name: Name, minor: MinorWords) -> List<List<Digit>> {
   }
 }
 
-fn of_clinic(all: [Word], minor: MinorWords) -> List<List<Digit>> {
+fn from_later_words(all: [Word], minor: MinorWords) -> List<List<Digit>> {
   claim result == later_starts(all, minor_in(minor.search))
 
   var ways = List<List<Digit>>()
@@ -80,6 +91,14 @@ fn of_clinic(all: [Word], minor: MinorWords) -> List<List<Digit>> {
   }
 
   ways
+}
+
+fn without_minor_words(all: [Word], minor: MinorWords) -> List<List<Digit>> {
+  claim result == major_starts(all, minor_in(minor.search))
+
+  major = all.filter(word => not minor.has(word))
+  if major == all { return [] }
+  List.filled_by(major.size, at => dial(major[at..]) + dial(major[..at]))
 }
 
 fn stand_ins(all: [Word], minor: MinorWords) -> List<List<Digit>> {

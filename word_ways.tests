@@ -27,8 +27,13 @@ test "names of one word gain nothing" {
   expect adds(each(Name.clinic("E.N.T."), Name.person("Sean", "O'Neill")), "")
 }
 
-test "a minor word doesn't start a clinic, but is dialed wherever else it falls" {
-  expect adds(:clinic("The Center of Sleep"), "CENTEROFSLEEPTHE SLEEPTHECENTEROF", ["the", "of"])
+test "a minor word doesn't start a clinic, which is dialed with all of them or with none" {
+  expect adds(
+    :clinic("The Center of Sleep"),
+    "CENTEROFSLEEPTHE SLEEPTHECENTEROF CENTERSLEEP SLEEPCENTER",
+    ["the", "of"],
+  )
+  expect adds(:clinic("The Clinic"), "", ["the", "clinic"])
 }
 
 test "a minor word doesn't stand in for a longer name, but can be a whole one" {

@@ -115,6 +115,7 @@ proof fn ways_by_word_spell_name(name: Name, keys: [Digit], minor: [Word]) {
     :clinic(text) => {
       words.have_every_key(text)
       word_ways.later_starts_are(words.words_of(text), minor, keys)
+      word_ways.major_starts_are(words.words_of(text), minor, keys)
     }
     :person(given, surname) => {
       givens = word_ways.short_forms(words.words_of(given), minor)

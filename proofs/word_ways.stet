@@ -12,6 +12,20 @@ pub proof fn later_starts_are(all: [Word], minor: [Word], keys: [Digit]) {
   }
 }
 
+pub proof fn major_starts_are(all: [Word], minor: [Word], keys: [Digit]) {
+  spec major = major_words(all, minor)
+
+  claim major_starts(all, minor).has(keys)
+    == (major != all
+      and any at in 0..major.size { keys == keys_of_words(major[at..] + major[..at]) })
+
+  prove every at in 0..major.size { range_list(0, major.size).get(at) == at }
+  prove every at in 0..major.size {
+    keys_of_words(major[at..] + major[..at])
+      == keys_of_words(major[at..]) + keys_of_words(major[..at])
+  }
+}
+
 pub proof fn pairs_are(givens: [List<Digit>], surnames: [List<Digit>], keys: [Digit]) {
   claim pairs(givens, surnames).has(keys) == any given in givens {
     any surname in surnames { keys == given + surname or keys == surname + given }

@@ -89,7 +89,7 @@ test "a slash, an ampersand or a bracket divides words, and an apostrophe doesn'
   expect directory.dial("63455").answer() is :no_match
 }
 
-test "a minor word doesn't start a new way, but is dialed wherever else it falls" {
+test "a minor word doesn't start a new way, but can be dialed wherever else it falls" {
   entries = [
     clinic("The Center of Sleep"),
     clinic("Ask MD"),
