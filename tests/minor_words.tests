@@ -81,3 +81,19 @@ test "a clinic's alias is dialed in full without its minor words, so no limit le
   expect directory.dial("393").answer() == :menu([1, 2, 0])
   expect directory.dial("393", menu_size: 1, longest_menu: 1).finish() == :menu([1, 2])
 }
+
+test "a surname that's also a degree is found, if it has no other word that could be the name" {
+  directory = searchable([person("Mary", "Do, MD"), person("Mary", "Smith, DO")], ["D.O.", "M.D."])
+  expect directory.dial(each("366279", "636279")).answer() == :menu([0])  // DOMARY and MDMARY
+  expect directory.dial("764846279").answer() == :menu([1])               // SMITHMARY
+}
+
+test "any word stands for an alias's given name if all of them are minor" {
+  directory = searchable([person("Polly", "Jones", [:person("Dr. Van", "Tran")])], ["dr", "van"])
+  expect directory.dial("8268726").answer() == :menu([0])  // VANTRAN
+}
+
+test "a minor word doesn't stand for a surname that has a word which isn't minor" {
+  directory = searchable([person("Mary", "Nguyen Do")], ["D.O.", "M.D."])
+  expect directory.dial("366279").answer() is :no_match  // DOMARY
+}
