@@ -69,8 +69,9 @@ spec fn is_enough(all: [Word], start: Int, end: Int, minor: [Word]) -> Bool {
 
   skips_titles = not minor.has(all[start]) and every at in 0..start { minor.has(all[at]) }
   skips_degrees = not minor.has(all[end - 1]) and every at in end..all.size { minor.has(all[at]) }
+  can_stand_alone = not minor.has(all[start]) or every word in all { minor.has(word) }
   ((start == 0 or skips_titles) and (end == all.size or skips_degrees))
-    or (end == start + 1 and not minor.has(all[start]))
+    or (end == start + 1 and can_stand_alone)
 }
 
 spec fn Directory.is_way_to(self, id: Int, keys: [Digit]) -> Bool {

@@ -59,7 +59,7 @@ fn rotate(edit words: List<Text>) {
 fn forms_of(text: Str, minor: [Text]) -> List<Text> {
   words = words_in(text)
   major = words.filter(word => not minor.has(word))
-  if major.is_empty() { return ["{text}"] }
+  if major.is_empty() { return words + ["{text}"] }
 
   no_start = without_start(words, minor)
   runs = [words, no_start, without_end(words, minor), without_end(no_start, minor)]

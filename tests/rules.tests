@@ -309,3 +309,19 @@ test "no minor title or degree hides a person's whole name, in either order" (se
     expect directory.dial(digits).match_count() == 2
   }
 }
+
+test "no list of minor words leaves a person without one word of each name to dial" (seed: u32) {
+  var rng = random.new(seed)
+  given = List.filled_by(1 + rng.below(3), _ => crowded_word(edit rng))
+  surname = List.filled_by(1 + rng.below(3), _ => crowded_word(edit rng))
+  minor_words = (given + surname).filter(_ => rng.chance(0.7))
+
+  entry = keypad.person(given.join(" "), surname.join(" "))
+  directory = keypad.pack([entry], WordSearch { minor_words })
+  expect any first in given {
+    any last in surname {
+      spellings_of(keypad.person(first, last))
+        .all(digits => directory.dial(digits).answer() == :menu([0]))
+    }
+  }
+}
