@@ -38,7 +38,8 @@
 - A person can be dialed by the whole given name or one of its words, with the whole surname or one of its words, in either order. An entry's name and its aliases aren't mixed.
 - A given name or a surname can also be dialed without all the minor words at its start, without all those at its end, or without both. Skipping only some of those, or one in the middle, isn't a way.
 - If a person has no given name or no surname, one word of the other is a whole way to dial them.
-- A minor word can't start a clinic unless it's the first word, or stand in for a longer given name or surname. It's dialed wherever no rule lets it be skipped.
+- A minor word can't start a clinic unless it's the first word, or stand in for a given name or surname that has a word which isn't minor. It's dialed wherever no rule lets it be skipped.
+- If every word of a given name or a surname is minor, any one of them may stand for it. It's never skipped altogether, so SMITH matches "Dr." "Smith", but doesn't dial them in full.
 - Words are compared with minor words by the plain letters and digits that are dialed for them, and not by their keys.
 - An item on the list of minor words is divided as a name is. If it would be refused as a name, none of it counts, so "of 王" doesn't make "of" minor.
 - A list first has the entries that match without word search, in the same order as then. Next come those with a new way dialed to its end, and then the rest, each in the directory's order. Near misses are ordered alike.

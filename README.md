@@ -81,7 +81,8 @@ Each name and alias is still dialed as before, and gains more ways of its own.
 - **Words** are divided by white space, by hyphens and dashes, and by / & + , ( ). So O'Neill and E.N.T. are one word each.
 - **A clinic** can be dialed from any word to its end, and then on through the words before. "North Heart Center" is also HEARTCENTERNORTH and CENTERNORTHHEART. It can also be dialed without any of its minor words, from any word that remains. So if "clinic" is minor, "Lakeside Cardiology Clinic" is also CARDIOLOGYLAKESIDE and LAKESIDECARDIOLOGY.
 - **A person** can be dialed by the whole given name or one of its words, with the whole surname or one of its words, in either order. Each of the two can also be dialed without all the minor words at its start, without all those at its end, or without both. So if "dr" and "md" are minor, MARYANNSMITH finds "Dr. Mary Ann" "Smith, MD".
-- **A minor word** can't start a clinic unless it comes first, or stand in for a longer given name or surname. It's still dialed, except where it can be skipped as above. Words are compared by their plain letters and digits, so case, accents and punctuation don't matter. An item such as "de la" gives two minor words, and **one that would be refused as a name is ignored.**
+- **A minor word** can't start a clinic unless it comes first, or stand in for a longer given name or surname unless all of its words are minor. It's still dialed, except where it can be skipped as above. Words are compared by their plain letters and digits, so case, accents and punctuation don't matter. An item such as "de la" gives two minor words, and **one that would be refused as a name is ignored.**
+- **A name that's also a minor word** can't be told from a title or a degree. If "D.O." and "M.D." are minor, DO stands for the surname "Do, MD", and so does MD. But **DO doesn't stand for "Nguyen Do",** and NGUYENDO doesn't for "Nguyen Do, MD". Give such a person an alias.
 - **A list** first has the entries that match without word search, in the same order. Then come those with a new way dialed to its end, and then the rest, each in the directory's order. Near misses are ordered alike.
 
 A new way counts like any other for matches, menus and near misses. So a caller may need more digits before a menu is due, and gets a match by word where there would have been only near misses.

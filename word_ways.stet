@@ -30,7 +30,7 @@ pub spec fn later_starts(all: [Word], minor: [Word]) -> [List<Digit>] {
 // The same with the minor words left out, from each word that remains. If there are none to leave
 // out, these would only repeat the clinic's other ways.
 pub spec fn major_starts(all: [Word], minor: [Word]) -> [List<Digit>] {
-  major = major_words(all, minor)
+  major = all.filter(word => not minor.has(word))
   if major == all { return [] }
   range_list(0, major.size).map(at => keys_of_words(major[at..]) + keys_of_words(major[..at]))
 }
@@ -38,11 +38,13 @@ pub spec fn major_starts(all: [Word], minor: [Word]) -> [List<Digit>] {
 // The keys that may be dialed in place of a longer given name or surname.
 pub spec fn short_forms(all: [Word], minor: [Word]) -> [List<Digit>] {
   if all.size <= 1 { return [] }
-  major_words(all, minor).map(word => keys_of_word(word)) + trimmed_forms(all, minor)
+  lone_words(all, minor).map(word => keys_of_word(word)) + trimmed_forms(all, minor)
 }
 
-pub spec fn major_words(all: [Word], minor: [Word]) -> [Word] {
-  all.filter(word => not minor.has(word))
+// The words that may stand for the whole. If they're all minor, one of them must still be the name.
+pub spec fn lone_words(all: [Word], minor: [Word]) -> [Word] {
+  is_all_minor = every word in all { minor.has(word) }
+  all.filter(word => is_all_minor or not minor.has(word))
 }
 
 // The keys without the minor words at the start, without those at the end, and without both. A
@@ -106,13 +108,15 @@ fn stand_ins(all: [Word], minor: MinorWords) -> List<List<Digit>> {
 
   if all.size <= 1 { return [] }
 
+  is_all_minor = all.all(word => minor.has(word))
   var forms = List<List<Digit>>()
   for at, word in all {
-    invariant forms == all[..at]
-      .filter(done => not minor_in(minor.search).has(done))
-      .map(done => keys_of_word(done))
+    invariant forms
+      == all[..at]
+        .filter(done => is_all_minor or not minor_in(minor.search).has(done))
+        .map(done => keys_of_word(done))
 
-    if not minor.has(word) { forms.push(dial(all[at..=at])) }
+    if is_all_minor or not minor.has(word) { forms.push(dial(all[at..=at])) }
   }
 
   forms.append(trimmed(all, minor))

@@ -39,7 +39,13 @@ test "a minor word doesn't start a clinic, which is dialed with all of them or w
 test "a minor word doesn't stand in for a longer name, but can be a whole one" {
   expect adds(:person("Eva", "de la Cruz"), "EVACRUZ CRUZEVA", ["de la"])
   expect adds(:person("Anh Thu", "La"), "ANHLA LAANH THULA LATHU", ["de la"])
-  expect adds(:person("Jo Al", "De La"), "JODELA DELAJO ALDELA DELAAL", ["de la"])
+}
+
+test "any word stands in for a name whose words are all minor" {
+  whole = "JODELA DELAJO ALDELA DELAAL"
+  by_de = "JOALDE DEJOAL JODE DEJO ALDE DEAL"
+  by_la = "JOALLA LAJOAL JOLA LAJO ALLA LAAL"
+  expect adds(:person("Jo Al", "De La"), "{whole} {by_de} {by_la}", ["de la"])
 }
 
 test "a name is dialed without its first minor words, its last or both, and no way is added twice" {

@@ -209,7 +209,7 @@ proof fn enough_is_a_form(all: [Word], start: Int, end: Int, minor: [Word]) {
 
   if end == start + 1 {
     prove all[start..end] == [all[start]]
-    prove all.size == 1 or word_ways.major_words(all, minor).has(all[start])
+    prove all.size == 1 or word_ways.lone_words(all, minor).has(all[start])
   } else if end - start < all.size {
     prove start == 0 or all.find_where(word => not minor.has(word)) == start
     prove end == all.size or all.find_last_where(word => not minor.has(word)) == end - 1

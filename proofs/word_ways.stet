@@ -13,7 +13,7 @@ pub proof fn later_starts_are(all: [Word], minor: [Word], keys: [Digit]) {
 }
 
 pub proof fn major_starts_are(all: [Word], minor: [Word], keys: [Digit]) {
-  spec major = major_words(all, minor)
+  spec major = all.filter(word => not minor.has(word))
 
   claim major_starts(all, minor).has(keys)
     == (major != all
