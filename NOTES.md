@@ -1,7 +1,8 @@
 # Notes
 
-## Open question
+## Open questions
 - May a menu run past the host's limit for entries that the caller has dialed in full? The ticket shortens every long menu, but with ten Ann Lees and a limit of nine, no more spelling would ever reach the tenth. That breaks rule 1, so for now such entries stay. A strict limit would need another way to reach them, such as a key for the next page.
+- Is it enough that a refusal's `entry` and `flaw` read as they did? To say "an alias", `BadName` needs a third field, `is_alias`. So a host that matches `BadName { entry, flaw }` has to add `..`, and `==` on a whole refusal compares that field too. The only other way is a new case of `Flaw`, which would change the reason for every host.
 
 ## What must always hold
 1. If I spell a name correctly, surname first or last, its entry is among my matches, and I can always get it offered.
@@ -26,6 +27,7 @@
 - One letter with no key, such as β, ʔ or ꞌ, stops the whole directory, even if another of the entry's names can be dialed. That refusal says what to correct, and a skipped name would go unnoticed.
 - A name that's made only of � is refused for the �, and not for having nothing to dial.
 - If an entry has several faults, the refusal gives the first as it's written: the name before its aliases, and a given name before a surname. So "β-Cl�nica" is refused for the β.
+- A refusal says "an alias" if that's where the fault is, but not which alias. A character is followed by its code point, in upper-case hexadecimal of at least four digits.
 - Digits match the start of a name. Without word search, a clinic's later words and a person's middle names only start a match if they're given as aliases.
 - A wrong digit is one key pressed in place of another. A missing, extra or swapped digit isn't forgiven.
 - A wrong digit that happens to spell the start of another name gets that name's menu. Near misses follow only once further digits match nothing.

@@ -43,6 +43,8 @@ Did you mean Cardiology or Ann Carr?
 | `call.left_out(answer)` | Says how many matches that answer left out, which is 0 unless it's a shortened menu. |
 | `directory.name(id)`, `directory.entry(id)` | Recover the name to read out, or the whole entry. |
 
+A refusal is a `BadName`, with the fields `entry`, `flaw` and `is_alias`. A pattern that leaves one out has to end with `..`, as in `BadName { entry, flaw, .. }`. Its message says what to correct, as in "entry 0 has an alias with β (U+03B2), which no key stands for".
+
 `pack` refuses a name with � (U+FFFD), which a wrong encoding leaves in place of a letter, just as it does one with a letter that has no key, such as 王. Both fail with `:no_key_for` and that character. **Other damage isn't noticed:** "Pe?a" and "PeÃ±a" can't be told from names that are meant, so they're packed as they're written.
 
 Callers skip spaces, punctuation and symbols, and dial a digit in a name as itself. Without word search, a list starts with the names that were dialed in full, and is otherwise in the directory's order. It's longer than a menu if no digit could separate its entries, or if it comes from `finish`, so be ready to read it in pages. A limit, described below, makes that rarer. Near misses wait for a short list just as exact matches do.
@@ -153,7 +155,7 @@ They share one gap. For a character other than a to z in either case, a space or
 - **Word search** adds just the ways given above, and dividing a name into words loses none of its keys. It never loses an exact match or moves it down: if `finish` gives a menu without it, then with it the same digits, menu size and limit give a menu that starts with that very list.
 - **Titles and degrees.** With word search on, minor words before a given name or after a surname never keep a person from a caller who dials the rest in full, in either order. That holds if the name's own word beside them isn't minor too.
 - **Spellings.** `entry` and `name` give back every name as it was written.
-- **Refusals.** `pack` fails exactly when a name has �, a letter with no key, or nothing to dial, and it names the first such entry, with a reason that's true of it. No directory is packed with � in any name or alias. `dial` fails exactly when it's given something other than digits.
+- **Refusals.** `pack` fails exactly when a name has �, a letter with no key, or nothing to dial, and it names the first such entry, with a reason that's true of its name. If `is_alias` is set, the name is fine and the reason is true of an alias. No directory is packed with � in any name or alias. `dial` fails exactly when it's given something other than digits.
 - **Keys.** Each letter from a to z, in either case, is on its standard key.
 - **No panics or endless loops.** Given valid arguments (see below), `start_call`, `dial`, `press`, `answer`, `finish`, `match_count`, `left_out`, `name` and `entry` always end without a panic, so none reads outside the packed bytes. So does `pack`, unless it runs out of stack.
 

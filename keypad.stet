@@ -35,8 +35,10 @@ spec fn Entry.can_be_dialed(self) -> Bool {
   every name in @names() { can_be_dialed(name) }
 }
 
-spec fn Entry.has_flaw(self, flaw: Flaw) -> Bool {
-  any name in @names() { spelling.has_flaw(name, flaw) }
+// An alias is only blamed if the name is fine.
+spec fn Entry.has_flaw(self, flaw: Flaw, is_alias: Bool) -> Bool {
+  if not is_alias { return spelling.has_flaw(@name, flaw) }
+  can_be_dialed(@name) and any alias in @aliases { spelling.has_flaw(alias, flaw) }
 }
 
 // Whether one of its names has the � that a wrong encoding leaves in place of a letter. This goes
@@ -104,17 +106,22 @@ pub fn person(given: Str, surname: Str, aliases: [Name] = []) -> Entry {
   Entry { name: :person(given, surname), aliases }
 }
 
-// `entry` is a position in the list that was to be packed.
-pub data BadName { entry: Size, flaw: Flaw }
+// `entry` is a position in the list that was to be packed. `is_alias` says that the flaw is in one
+// of its aliases, and that its name has none.
+pub data BadName { entry: Size, flaw: Flaw, is_alias: Bool = false }
 
 BadName is Shown {
   fn text(self) -> Text {
-    match @flaw {
-      :no_key_for(letter) => "entry {@entry} has a name with {letter}, which no key stands for"
-      :nothing_to_dial => "entry {@entry} has a name with no letters or digits"
+    fault = match @flaw {
+      :no_key_for(letter) => "{letter} ({code_point(letter)}), which no key stands for"
+      :nothing_to_dial => "no letters or digits"
     }
+
+    "entry {@entry} has {if @is_alias { "an alias" } else { "a name" }} with {fault}"
   }
 }
+
+fn code_point(character: Char) -> Text { "U+{Int(character).hex(4).upper_ascii()}" }
 
 // A packed list of entries. Each is known by its position in the list that was packed.
 pub type Directory {
@@ -138,7 +145,7 @@ pub fn pack(entries: [Entry], word_search: WordSearch? = none) -> Directory fail
   claim succeeds == every entry in entries { entry.can_be_dialed() }
   claim if fails bad {
     entries.find_where(entry => not entry.can_be_dialed()) == bad.entry
-      and entries[bad.entry].has_flaw(bad.flaw)
+      and entries[bad.entry].has_flaw(bad.flaw, bad.is_alias)
   }
 
   // Nobody is packed under a name that has lost a letter, since callers couldn't spell it.
@@ -212,16 +219,16 @@ fn Builder.add_entry(edit self, id: Id, entry: Entry, earlier: ProofOnly<List<En
     fails BadName {
   proved require @has(earlier) and id == earlier.size
   claim succeeds == entry.can_be_dialed()
-  claim if fails bad { bad.entry == id and entry.has_flaw(bad.flaw) }
+  claim if fails bad { bad.entry == id and entry.has_flaw(bad.flaw, bad.is_alias) }
   claim if succeeds { @has(earlier + [entry]) }
 
-  @add(id, entry.name)
+  @add(id, entry.name) catch flaw { fail BadName { entry: id, flaw } }
   for at, alias in entry.aliases {
     invariant @has_reached(id + 1) and @has_only_names(id, [entry.name] + entry.aliases[..at])
     invariant every other, done in earlier { @has_entry(other, done) }
     invariant every done in entry.aliases[..at] { can_be_dialed(done) }
 
-    @add(id, alias)
+    @add(id, alias) catch flaw { fail BadName { entry: id, flaw, is_alias: true } }
   }
 
   @add_ways_by_word(id, entry)
@@ -247,11 +254,11 @@ fn Builder.add_ways_by_word(edit self, id: Id, entry: Entry) {
   }
 }
 
-fn Builder.add(edit self, entry: Id, name: Name) fails BadName {
+fn Builder.add(edit self, entry: Id, name: Name) fails Flaw {
   proved require @has_reached(entry) or @has_reached(entry + 1)
   proved require @routes.book.ways_to(entry, :by_word).is_empty()
   claim succeeds == can_be_dialed(name)
-  claim if fails bad { bad.entry == entry and spelling.has_flaw(name, bad.flaw) }
+  claim if fails flaw { spelling.has_flaw(name, flaw) }
   claim if succeeds {
     every id: Int {
       added: List<Name> = if id == entry { [name] } else { [] }
@@ -264,7 +271,7 @@ fn Builder.add(edit self, entry: Id, name: Name) fails BadName {
 
   claim if succeeds { @has_reached(entry + 1) }
 
-  @spelling.split(name) catch flaw { fail BadName { entry, flaw } }
+  @spelling.split(name)
   @names.add(entry, @routes.add(entry, :by_name, @spelling.keys), @spelling, proof_only(name))
 
   surname_at = @spelling.surname_at

@@ -40,11 +40,17 @@ test "a refusal says which entry is at fault, and why" {
   expect pack([clinic("Eyes"), clinic("Feet", ["--"])]) fails BadName {
     entry: 1,
     flaw: :nothing_to_dial,
+    is_alias: true,
   }
 
-  expect pack([person("Wei", "王")]) fails BadName { entry: 0, flaw: :no_key_for('王') }
+  expect pack([person("Wei", "王")]) fails BadName {
+    entry: 0,
+    flaw: :no_key_for('王'),
+    is_alias: false,
+  }
+
   expect "{BadName { entry: 3, flaw: :no_key_for('王') }}"
-    == "entry 3 has a name with 王, which no key stands for"
+    == "entry 3 has a name with 王 (U+738B), which no key stands for"
 }
 
 test "a directory can be empty" { expect pack([]).size() == 0 }

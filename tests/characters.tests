@@ -102,8 +102,13 @@ test "every letter of another script is refused, and none is dropped" {
 
 test "one letter with no key stops the directory, though the entry has a name that can be dialed" {
   letter = each('β', 'ʔ', 'ꞌ')
-  entry = each(clinic("A{letter}Z", ["AZ"]), clinic("AZ", ["A{letter}Z"]))
-  expect keypad.pack([clinic("Eyes"), entry]) fails BadName { entry: 1, flaw: :no_key_for(letter) }
+  (entry, is_alias) =
+    each((clinic("A{letter}Z", ["AZ"]), false), (clinic("AZ", ["A{letter}Z"]), true))
+  expect keypad.pack([clinic("Eyes"), entry]) fails BadName {
+    entry: 1,
+    flaw: :no_key_for(letter),
+    is_alias,
+  }
 }
 
 fn refusal_of(name: Str) -> BadName? {

@@ -7,11 +7,13 @@ fn refusal_of(entries: [Entry]) -> Text? {
   none
 }
 
-fn damage_in(entry: Size) -> BadName { BadName { entry, flaw: :no_key_for('�') } }
+fn damage_in(entry: Size, is_alias: Bool = false) -> BadName {
+  BadName { entry, flaw: :no_key_for('�'), is_alias }
+}
 
 test "a staff list that was read in the wrong encoding is refused" {
   expect refusal_of([clinic("Cardiology"), person("Ana", "Pe�a"), person("Jos�", "Mu�oz")])
-    == "entry 1 has a name with �, which no key stands for"
+    == "entry 1 has a name with � (U+FFFD), which no key stands for"
 }
 
 test "a damaged given name or clinic's name is refused" {
@@ -19,12 +21,12 @@ test "a damaged given name or clinic's name is refused" {
 }
 
 test "one damaged name is refused, though the entry's other name is whole" {
-  entry = each(
-    person("Ana", "Peña", [:person("Anita", "Pe�a")]),
-    person("Ana", "Pe�a", [:person("Ana", "Pena")]),
+  (entry, is_alias) = each(
+    (person("Ana", "Peña", [:person("Anita", "Pe�a")]), true),
+    (person("Ana", "Pe�a", [:person("Ana", "Pena")]), false),
   )
 
-  expect keypad.pack([clinic("Cardiology"), entry]) fails damage_in(1)
+  expect keypad.pack([clinic("Cardiology"), entry]) fails damage_in(1, is_alias)
 }
 
 test "a name that's all damage is refused for that, and not for having nothing to dial" {
@@ -38,6 +40,7 @@ test "the first entry at fault is named, whether it's damaged or has a letter wi
   expect keypad.pack([clinic("Cardiology"), beta, ana]) fails BadName {
     entry: 1,
     flaw: :no_key_for('β'),
+    is_alias: false,
   }
 
   expect keypad.pack([clinic("Cardiology"), ana, beta]) fails damage_in(1)
@@ -51,7 +54,7 @@ test "an entry with several faults is refused for the first" {
     (clinic("β-Cell", ["Cl�nica"]), 'β'),
   )
 
-  expect keypad.pack([entry]) fails BadName { entry: 0, flaw: :no_key_for(letter) }
+  expect keypad.pack([entry]) fails BadName { entry: 0, flaw: :no_key_for(letter), is_alias: false }
 }
 
 test "the same staff are found when their names are whole" {

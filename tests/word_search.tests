@@ -131,11 +131,13 @@ test "word search refuses the same names, and no list of minor words" {
   expect searchable([clinic("Eye Care"), clinic("Ward 王")]) fails BadName {
     entry: 1,
     flaw: :no_key_for('王'),
+    is_alias: false,
   }
 
   expect searchable([clinic("Eye Care", ["- / -"])]) fails BadName {
     entry: 0,
     flaw: :nothing_to_dial,
+    is_alias: true,
   }
 
   expect searchable([clinic("Eye Care")], ["care 王", "�", ""]).dial("2273").answer() == :menu([0])
