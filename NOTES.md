@@ -1,7 +1,6 @@
 # Notes
 
-## Open questions
-- May a menu run past the host's limit for entries that the caller has dialed in full? The ticket shortens every long menu, but with ten Ann Lees and a limit of nine, no more spelling would ever reach the tenth. That breaks rule 1, so for now such entries stay. A strict limit would need another way to reach them, such as a key for the next page.
+## Open question
 - Is it enough that a refusal's `entry` and `flaw` read as they did? To say "an alias", `BadName` needs a third field, `is_alias`. So a host that matches `BadName { entry, flaw }` has to add `..`, and `==` on a whole refusal compares that field too. The only other way is a new case of `Flaw`, which would change the reason for every host.
 
 ## What must always hold
@@ -50,7 +49,7 @@
 ## Other rules of a limit on menus
 - There's no limit unless the host gives one for the call. It's at least 1, and one that's below the menu size counts as the menu size.
 - A menu that's longer than the limit keeps its first entries, up to the limit. Of the later ones it keeps just those that have been dialed in full, in the same order.
-- An entry has been dialed in full if the digits are all of its name, an alias or a way that word search adds. It stays even if it has a longer way too, which the caller may not know.
+- An entry has been dialed in full if the digits are all of its name, an alias or a way that word search adds. It stays even if it has a longer way too, which the caller may not know, and even if what was dialed is only a shared title or initial with the surname.
 - Namesakes who are only partly spelled are left out like any others, though no digit could separate them. They're all offered at their last letter.
 - A menu's entries and the number left out add up to the count of matches. Any other answer leaves out 0.
 - The limit doesn't change the count of matches or when a menu is due, and never shortens near misses.

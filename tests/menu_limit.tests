@@ -147,3 +147,11 @@ test "calls that share a directory each have their own limit" {
 
   expect answers == [:menu([0, 1]), :menu([0, 1, 2]), :menu([0, 1, 2, 3])]
 }
+
+test "entries that are dialed in full by a shared title or initial stay past the limit" {
+  entries = ["Eva", "Joe", "Tom"].map(given => person("Dr. {given} A.", "Smith"))
+  directory = keypad.pack(entries, WordSearch {})
+  for digits in ["3776484", "764842"] {  // DRSMITH and SMITHA
+    expect directory.dial(digits, menu_size: 2, longest_menu: 2).finish() == :menu([0, 1, 2])
+  }
+}
