@@ -130,6 +130,20 @@ fn many_words() {
   check(directory.entry(0) == entries[0], "the spelling of many words")
 }
 
+// Half of the clinic's words are minor, and so are all of the people's but Mary Ann Smith.
+fn many_minor_words() {
+  numbers = List.filled_by(300, n => "{100 + n}").join(" ")
+  entries = [
+    clinic("{"a of ".repeat(2500)}z"),
+    person(numbers, numbers),
+    person("{numbers} Mary Ann {numbers}", "{numbers} Smith {numbers}"),
+  ]
+  directory = keypad.pack(entries, WordSearch { minor_words: ["of", numbers] })
+  check(directory.dial("9{"2".repeat(2500)}").answer() == :menu([0]), "skipping many minor words")
+  check(directory.dial("399250").answer() == :menu([1]), "two of many minor words")
+  check(directory.dial("627926676484").answer() == :menu([2]), "skipping many titles and degrees")
+}
+
 // No digits could separate them, which takes a look at every way to find out.
 fn many_namesakes_by_word() {
   directory = keypad.pack(List.filled(100_000, person("Mary Ann", "Lee-Park")), WordSearch {})
@@ -150,4 +164,5 @@ fn main() {
   many_entries_by_word()
   many_namesakes_by_word()
   many_words()
+  many_minor_words()
 }

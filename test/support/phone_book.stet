@@ -92,8 +92,10 @@ fn PhoneBook.matches(self, readings: [Text], more: Str) -> List<Int> {
 // Tries spelling each matching name to its end.
 fn PhoneBook.can_separate(self, readings: [Text], count: Int) -> Bool {
   readings.any(reading => {
-    @starting_with(reading)
-      .any(line => @matches(readings, line.digits[reading.size..]).size < count)
+    @starting_with(reading).any(line => {
+      rest = line.digits[reading.size..]
+      not rest.is_empty() and @matches(readings, rest).size < count
+    })
   })
 }
 
