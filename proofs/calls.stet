@@ -121,7 +121,7 @@ proof fn ways_by_word_spell_name(name: Name, keys: [Digit], minor: [Word]) {
       givens = word_ways.short_forms(words.words_of(given), minor)
       surnames = word_ways.short_forms(words.words_of(surname), minor)
       both_forms_agree(keys, given, surname, minor)
-      both_forms_agree(keys, surname, given, minor)
+      both_forms_agree(keys, surname, given, minor)  // The surname may come first too.
       word_ways.pairs_are([keys_of(given)], surnames, keys)
       word_ways.pairs_are(givens, [keys_of(surname)] + surnames, keys)
     }
@@ -143,7 +143,7 @@ proof fn both_forms_agree(keys: [Digit], first: Str, last: Str, minor: [Word]) {
       and keys == keys[..cut] + keys[cut..]
   } by {
     forms_agree(keys[..cut], first, minor)
-    forms_agree(keys[cut..], last, minor)
+    forms_agree(keys[cut..], last, minor)  // The same goes for the keys after the cut.
   }
 
   cut_somewhere(keys, forms_of(first, minor), forms_of(last, minor))
@@ -155,7 +155,6 @@ proof fn cut_somewhere(keys: [Digit], heads: [List<Digit>], tails: [List<Digit>]
       any tail in tails { keys == head + tail }
     }
 
-  prove every cut in 0..=keys.size { keys == keys[..cut] + keys[cut..] }
   prove every head in heads {
     every tail in tails {
       if keys == head + tail { keys[..head.size] == head and keys[head.size..] == tail }
@@ -166,7 +165,6 @@ proof fn cut_somewhere(keys: [Digit], heads: [List<Digit>], tails: [List<Digit>]
 proof fn forms_agree(keys: [Digit], text: Str, minor: [Word]) {
   claim stand_for(keys, text, minor) == forms_of(text, minor).has(keys)
 
-  unfold stand_for(keys, text, minor)
   words.have_every_key(text)
   all = words.words_of(text)
   if word_ways.short_forms(all, minor).has(keys) { short_form_is_enough(keys, all, minor) }
@@ -209,10 +207,7 @@ proof fn enough_is_a_form(all: [Word], start: Int, end: Int, minor: [Word]) {
 
   if end == start + 1 {
     prove all[start..end] == [all[start]]
-    prove all.size == 1 or word_ways.lone_words(all, minor).has(all[start])
   } else if end - start < all.size {
-    prove start == 0 or all.find_where(word => not minor.has(word)) == start
-    prove end == all.size or all.find_last_where(word => not minor.has(word)) == end - 1
     prove word_ways.trimmed_forms(all, minor).has(words.keys_of_words(all[start..end]))
   }
 }
@@ -222,8 +217,8 @@ proof fn known_name_is_a_way(keys: [Digit], written: Name, known: Name, minor: [
   claim spell_by_word(keys, written, minor)
 
   if written is :person(written_given, written_surname) and known is :person(given, surname) {
-    own_words_are_enough(written_given, given, minor)
-    own_words_are_enough(written_surname, surname, minor)
+    own_words_are_enough(written_given, given, minor)      // This skips the titles.
+    own_words_are_enough(written_surname, surname, minor)  // This skips the degrees.
     (first, last) = (keys_of(given), keys_of(surname))
     if keys == first + last {
       prove keys[..first.size] == first and keys[first.size..] == last
@@ -241,12 +236,11 @@ proof fn own_words_are_enough(written: Str, known: Str, minor: [Word]) {
 
   claim stand_for(keys_of(known), written, minor)
 
-  unfold stand_for(keys_of(known), written, minor)
   words.have_every_key(known)
-  words.have_every_key(written)
+
+  // The name's own words come after its titles, or before its degrees.
   if all != own {
     start = if only_adds_titles(all, own, minor) { all.size - own.size } else { 0 }
-    prove all[start..start + own.size] == own
     these_words_do(all, start, start + own.size, minor)
   }
 }
@@ -254,10 +248,7 @@ proof fn own_words_are_enough(written: Str, known: Str, minor: [Word]) {
 proof fn ways_spell_names(all: [Name], keys: [Digit]) {
   claim ways_to_dial(all).has(keys) == any name in all { spell(keys, name) }
 
-  if all.last() is some(last) {
-    ways_spell_names(all[..all.size - 1], keys)
-    prove ways_to_dial(all) == ways_to_dial(all[..all.size - 1]) + ways_to_dial([last])
-  }
+  if all.last() is some(last) { ways_spell_names(all[..all.size - 1], keys) }
 }
 
 proof fn fits_by_count(digits: [Digit], keys: [Digit]) {

@@ -123,6 +123,7 @@ pub proof fn Book.key_by_key(self, digits: [Digit], count: Int, fit: Fit) {
     == (@has_fewer(digits, count, fit)
       or any key in 0..10 { @can_leave_fewer(digits + [Digit(key)], count, fit) })
 
+  // Any digits that leave fewer matches are either none at all, or start with some key.
   prove every more: Digits {
     if @has_fewer(digits + more.digits, count, fit) {
       @has_match(digits, fit)
@@ -138,6 +139,7 @@ pub proof fn Book.key_by_key(self, digits: [Digit], count: Int, fit: Fit) {
     if @can_leave_fewer(digits + [Digit(key)], count, fit) { @can_leave_fewer(digits, count, fit) }
   }
 
+  // Those steps cover every string of digits, and so the rest of each name.
   @any_digits_would_do(digits, count, fit)
 }
 

@@ -20,10 +20,6 @@ pub proof fn major_starts_are(all: [Word], minor: [Word], keys: [Digit]) {
       and any at in 0..major.size { keys == keys_of_words(major[at..] + major[..at]) })
 
   prove every at in 0..major.size { range_list(0, major.size).get(at) == at }
-  prove every at in 0..major.size {
-    keys_of_words(major[at..] + major[..at])
-      == keys_of_words(major[at..]) + keys_of_words(major[..at])
-  }
 }
 
 pub proof fn pairs_are(givens: [List<Digit>], surnames: [List<Digit>], keys: [Digit]) {
