@@ -83,7 +83,7 @@ Each name and alias is still dialed as before, and gains more ways of its own.
 - **Words** are divided by white space, by hyphens and dashes, and by / & + , ( ). So O'Neill and E.N.T. are one word each.
 - **A clinic** can be dialed from any word to its end, and then on through the words before. "North Heart Center" is also HEARTCENTERNORTH and CENTERNORTHHEART. It can also be dialed without any of its minor words, from any word that remains. So if "clinic" is minor, "Lakeside Cardiology Clinic" is also CARDIOLOGYLAKESIDE and LAKESIDECARDIOLOGY.
 - **A person** can be dialed by the whole given name or one of its words, with the whole surname or one of its words, in either order. Each of the two can also be dialed without all the minor words at its start, without all those at its end, or without both. So if "dr" and "md" are minor, MARYANNSMITH finds "Dr. Mary Ann" "Smith, MD".
-- **A minor word** can't start a clinic unless it comes first, or stand in for a longer given name or surname unless all of its words are minor. It's still dialed, except where it can be skipped as above. Words are compared by their plain letters and digits, so case, accents and punctuation don't matter. An item such as "de la" gives two minor words, and **one that would be refused as a name is ignored.**
+- **A minor word** can't start a clinic unless it comes first. Nor can it stand in for a longer given name or surname, unless every word of that name is minor. It's still dialed, except where it can be skipped as above. Words are compared by their plain letters and digits, so case, accents and punctuation don't matter. An item such as "de la" gives two minor words, and **one that would be refused as a name is ignored.**
 - **A name that's also a minor word** can't be told from a title or a degree. If "D.O." and "M.D." are minor, DO stands for the surname "Do, MD", and so does MD. But **DO doesn't stand for "Nguyen Do",** and NGUYENDO doesn't for "Nguyen Do, MD". Give such a person an alias.
 - **A list** first has the entries that match without word search, in the same order. Then come those with a new way dialed to its end, and then the rest, each in the directory's order. Near misses are ordered alike.
 
@@ -139,7 +139,7 @@ Word search stores its ways in the same tree, and `directory.size_in_bytes()` in
 | 1,000,000 | off | 30 MB | 0.8 s | 0.6 µs | 5.2 µs | 1.0 µs |
 | 1,000,000 | on | 43 MB | 1.6 s | 0.7 µs | 6.4 µs | 1.1 µs |
 
-Each way is stored to its end, so a name's cost grows with the square of its number of words. One clinic of 10,000 one-letter words can take 25 MB and over a second to pack.
+Each way is stored to its end, so a name's cost grows with the square of its number of words. One clinic of 10,000 one-letter words can take 25 MB and over a second to pack. A clinic with a minor word can have up to twice as many ways as one without.
 
 ## What's proved
 These hold for any entries, digits, menu size and limit, with word search on or off. The proofs go through the packed bytes.
@@ -155,7 +155,7 @@ They share one gap. For a character other than a to z in either case, a space or
 - **Word search** adds just the ways given above, and dividing a name into words loses none of its keys. It never loses an exact match or moves it down: if `finish` gives a menu without it, then with it the same digits, menu size and limit give a menu that starts with that very list.
 - **Titles and degrees.** With word search on, minor words before a given name or after a surname never keep a person from a caller who dials the rest in full, in either order. That holds if the name's own word beside them isn't minor too.
 - **Spellings.** `entry` and `name` give back every name as it was written.
-- **Refusals.** `pack` fails exactly when a name has �, a letter with no key, or nothing to dial, and it names the first such entry, with a reason that's true of its name. If `is_alias` is set, the name is fine and the reason is true of an alias. No directory is packed with � in any name or alias. `dial` fails exactly when it's given something other than digits.
+- **Refusals.** `pack` fails exactly when a name has �, a letter with no key, or nothing to dial, and it names the first such entry, with a reason. That's true of its name, unless `is_alias` is set, and then the name is fine and it's true of an alias. No directory is packed with � in any name or alias. `dial` fails exactly when it's given something other than digits.
 - **Keys.** Each letter from a to z, in either case, is on its standard key.
 - **No panics or endless loops.** Given valid arguments (see below), `start_call`, `dial`, `press`, `answer`, `finish`, `match_count`, `left_out`, `name` and `entry` always end without a panic, so none reads outside the packed bytes. So does `pack`, unless it runs out of stack.
 
