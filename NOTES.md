@@ -1,7 +1,8 @@
 # Notes
 
-## Open question
-- Is it enough that a refusal's `entry` and `flaw` read as they did? To say "an alias", `BadName` needs a third field, `is_alias`. So a host that matches `BadName { entry, flaw }` has to add `..`, and `==` on a whole refusal compares that field too. The only other way is a new case of `Flaw`, which would change the reason for every host.
+## Open questions
+- Does a host need to pack its directory in a `const`? Rule 6 doesn't hold for one that does, so README.md says to pack at run time. For a constant, Stet's prover doesn't see that the code's call of `dialed_as` gives the same answer as a claim's. A few lines that use `unicode.nfkd` fail in the same way without this package, so the fix seems to belong in Stet.
+- Is it enough that a refusal's `entry` and `flaw` read as they did? To say "an alias", `BadName` needs a third field, `is_alias`. So a host that matches `BadName { entry, flaw }` has to add `..`, and `==` on a whole refusal compares that field too. A new case of `Flaw` or a second type of failure would break more hosts.
 
 ## What must always hold
 1. If I spell a name correctly, surname first or last, its entry is among my matches, and I can always get it offered.

@@ -43,6 +43,8 @@ Did you mean Cardiology or Ann Carr?
 | `call.left_out(answer)` | Says how many matches that answer left out, which is 0 unless it's a shortened menu. |
 | `directory.name(id)`, `directory.entry(id)` | Recover the name to read out, or the whole entry. |
 
+A program that uses the package is shipped by `stet release`, with no extra step. **Call `pack` when the program runs, and not in a `const`.** That builds, but Stet can't prove the package's claims for it, so it can't be released.
+
 A refusal is a `BadName`, with the fields `entry`, `flaw` and `is_alias`. A pattern that leaves one out has to end with `..`, as in `BadName { entry, flaw, .. }`. Its message says what to correct, as in "entry 0 has an alias with β (U+03B2), which no key stands for".
 
 `pack` refuses a name with � (U+FFFD), which a wrong encoding leaves in place of a letter, just as it does one with a letter that has no key, such as 王. Both fail with `:no_key_for` and that character. **Other damage isn't noticed:** "Pe?a" and "PeÃ±a" can't be told from names that are meant, so they're packed as they're written.
