@@ -85,6 +85,14 @@ test "a name with a symbol is reached by its other characters" {
   expect directory.dial(digits).answer() == :menu([id])
 }
 
+// Text that's copied from a PDF may have either of these for "fi".
+test "a private-use character is skipped and read back, while a ligature is dialed as its letters" {
+  directory = keypad.pack([clinic("Grif\u{f001}n"), clinic("Grif\u{fb01}n")])
+  expect directory.dial("47436").answer() == :menu([0])    // GRIFN
+  expect directory.dial("4743346").answer() == :menu([1])  // GRIFFIN
+  expect directory.name(0) == "Grif\u{f001}n"
+}
+
 test "a name with a rarer accent or hook is reached by its plain letters" {
   directory = keypad.pack([person("Michaɫ", "Nowak"), person("Aⱨmat", "Ⱪadir")])
   expect directory.dial("6424256").answer() == :menu([0])

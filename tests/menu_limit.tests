@@ -155,3 +155,23 @@ test "entries that are dialed in full by a shared title or initial stay past the
     expect directory.dial(digits, menu_size: 2, longest_menu: 2).finish() == :menu([0, 1, 2])
   }
 }
+
+test "a limit can leave out the only person with the surname that was spelled" {
+  people = [person("Ann", "Smithson"), person("Bob", "Smithson"), person("Zoe", "Smith")]
+  directory = keypad.pack(people)
+  var call = directory.dial("76484", menu_size: 2, longest_menu: 2)  // SMITH
+  expect call.finish() == :menu([0, 1]) and call.left_out(call.finish()) == 1
+  expect call.press(9) == :menu([2])
+
+  slipped = directory.dial("76494", menu_size: 2, longest_menu: 2)
+  expect slipped.finish() == :near_misses([0, 1, 2]) and slipped.left_out(slipped.finish()) == 0
+}
+
+test "a surname alone doesn't dial a person in full, even if their given name is minor" {
+  people = [person("Ann", "Smithson"), person("Dr.", "Smith")]
+  directory = keypad.pack(people, WordSearch { minor_words: ["dr"] })
+  call = directory.dial("76484", menu_size: 1, longest_menu: 1)  // SMITH
+  expect call.match_count() == 2
+  expect call.finish() == :menu([0]) and call.left_out(call.finish()) == 1
+  expect directory.dial("7648437", menu_size: 1, longest_menu: 1).answer() == :menu([1])  // SMITHDR
+}

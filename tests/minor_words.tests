@@ -97,3 +97,27 @@ test "a minor word doesn't stand for a surname that has a word which isn't minor
   directory = searchable([person("Mary", "Nguyen Do")], ["D.O.", "M.D."])
   expect directory.dial("366279").answer() is :no_match  // DOMARY
 }
+
+test "a minor word in the middle of a surname can't be skipped" {
+  directory = searchable([person("Ana", "Ortega y Gasset")], ["y"])
+  expect directory.dial("6783429427738262").answer() == :menu([0])  // ORTEGAYGASSETANA
+  expect directory.dial("427738262").answer() == :menu([0])         // GASSETANA
+  expect directory.dial("678342427738262").answer() is :no_match    // ORTEGAGASSETANA
+}
+
+test "a surname's last word is skipped with its degree if both are minor, so it needs an alias" {
+  degrees: List<Text> = ["D.O.", "M.D."]
+  directory = searchable([person("Mary", "Nguyen Do, MD")], degrees)
+  expect directory.dial("6489366279").answer() == :menu([0])   // NGUYENMARY
+  expect directory.dial("648936366279").answer() is :no_match  // NGUYENDOMARY
+
+  with_alias = person("Mary", "Nguyen Do, MD", [:person("Mary", "Nguyen Do")])
+  expect searchable([with_alias], degrees).dial("648936366279").answer() == :menu([0])
+}
+
+test "a person with no surname is found without their title, but only a clinic's words go round" {
+  directory = searchable([person("Dr. Red Cloud", "")], ["dr"])
+  expect directory.dial(each("73325683", "25683")).answer() == :menu([0])  // REDCLOUD and CLOUD
+  expect directory.dial("25683733").answer() is :no_match                  // CLOUDRED
+  expect searchable([clinic("Dr. Red Cloud")], ["dr"]).dial("25683733").answer() == :menu([0])
+}
