@@ -31,6 +31,13 @@ pub spec fn Book.is_extended(self, earlier: Book, entry: Int, added: [List<Digit
 
 pub type Fit = exact | one_wrong
 
+// Which ways a question is about: all of them, or just those that match without word search.
+pub type Scope = all_ways | names_only
+
+pub spec fn Way.leads_to(self, entry: Int, scope: Scope) -> Bool {
+  @entry == entry and (scope == :all_ways or @kind == :by_name)
+}
+
 pub spec fn is_start(digits: [Digit], keys: [Digit]) -> Bool {
   digits.size <= keys.size and every i in 0..digits.size { digits[i] == keys[i] }
 }
@@ -51,43 +58,29 @@ pub spec fn Book.has_match(self, digits: [Digit], fit: Fit) -> Bool {
   any way in @ways { fits(digits, way.keys, fit) }
 }
 
-pub spec fn Book.finds(self, digits: [Digit], entry: Int, fit: Fit) -> Bool {
-  any way in @ways { way.entry == entry and fits(digits, way.keys, fit) }
+// Whether the digits start one of the entry's ways.
+pub spec fn Book.finds(self, digits: [Digit], entry: Int, fit: Fit, scope: Scope) -> Bool {
+  any way in @ways { way.leads_to(entry, scope) and fits(digits, way.keys, fit) }
 }
 
 // Whether the digits dial one of the entry's ways to its end.
-pub spec fn Book.completes(self, digits: [Digit], entry: Int, fit: Fit) -> Bool {
+pub spec fn Book.completes(self, digits: [Digit], entry: Int, fit: Fit, scope: Scope) -> Bool {
   any way in @ways {
-    way.entry == entry and fits(digits, way.keys, fit) and way.keys.size == digits.size
-  }
-}
-
-pub spec fn Book.finds_by_name(self, digits: [Digit], entry: Int, fit: Fit) -> Bool {
-  any way in @ways {
-    way.entry == entry and way.kind == :by_name and fits(digits, way.keys, fit)
-  }
-}
-
-pub spec fn Book.completes_name(self, digits: [Digit], entry: Int, fit: Fit) -> Bool {
-  any way in @ways {
-    way.entry == entry
-      and way.kind == :by_name
-      and fits(digits, way.keys, fit)
-      and way.keys.size == digits.size
+    way.leads_to(entry, scope) and fits(digits, way.keys, fit) and way.keys.size == digits.size
   }
 }
 
 // Which of the four parts of a list an entry is in.
 pub spec fn Book.tier(self, digits: [Digit], entry: Int, fit: Fit) -> Int {
-  if @completes_name(digits, entry, fit) { return 0 }
-  if @finds_by_name(digits, entry, fit) { return 1 }
-  if @completes(digits, entry, fit) { 2 } else { 3 }
+  if @completes(digits, entry, fit, :names_only) { return 0 }
+  if @finds(digits, entry, fit, :names_only) { return 1 }
+  if @completes(digits, entry, fit, :all_ways) { 2 } else { 3 }
 }
 
 // Whether the list has each entry that the digits find, once, and no other, in the order of their
 // tiers and otherwise in the directory's.
 pub spec fn Book.is_offer(self, ids: [Int], digits: [Digit], fit: Fit) -> Bool {
-  is_listed(ids, id => @finds(digits, id, fit), id => @tier(digits, id, fit))
+  is_listed(ids, id => @finds(digits, id, fit, :all_ways), id => @tier(digits, id, fit))
 }
 
 // This counts entries, and not their names.
@@ -96,7 +89,7 @@ pub spec fn Book.count(self, digits: [Digit], fit: Fit) -> Int {
 
   claim 0 <= result <= 1 << 48
 
-  range_list(0, id_limit(@ways)).filter(entry => @finds(digits, entry, fit)).size
+  range_list(0, id_limit(@ways)).filter(entry => @finds(digits, entry, fit, :all_ways)).size
 }
 
 // Whether some more digits would rule out some of the matches, and not all.

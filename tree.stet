@@ -21,7 +21,7 @@
 part packing, proofs/layout, proofs/packing, proofs/reading, proofs/walking
 
 import ./letters { Digit }
-import ./matching { Book, Id, Kind, Way, is_ascending, is_listed, is_start }
+import ./matching { Book, Id, Kind, Scope, Way, is_ascending, is_listed, is_start }
 import ./numbers
 
 const child_bits: u16 = 0x3ff
@@ -143,25 +143,26 @@ pub fn Tree.can_separate(self, place: Place) -> Bool {
 // may be here more than once, and in both lists.
 type Found { by_name: List<Int> = [], by_word: List<Int> = [] }
 
-spec fn Found.has(self, id: Int) -> Bool { @by_name.has(id) or @by_word.has(id) }
+spec fn Found.has(self, id: Int, scope: Scope) -> Bool {
+  @by_name.has(id) or (scope == :all_ways and @by_word.has(id))
+}
 
 // Returns the entries that have a route through any of the places, once each. Those with a route by
 // name come first. Each of the two groups starts with those whose route of that kind ends at one of
 // the places, and is otherwise in ascending order.
 pub fn Tree.entries(self, places: [Place]) -> List<Int> {
   proved require every place in places { @has(place) }
-  claim is_listed(result, id => @is_under(places, id), id => @tier(places, id))
+  claim is_listed(result, id => @is_under(places, id, :all_ways), id => @tier(places, id))
   claim never panics
 
   var ending = Found {}, all = Found {}
   for at, place in places {
-    invariant every id: Int { all.has(id) == @is_under(places[..at], id) }
-    invariant every id: Int { ending.has(id) == @ends_at(places[..at], id) }
-    invariant every id: Int { all.by_name.has(id) == @name_is_under(places[..at], id) }
-    invariant every id: Int { ending.by_name.has(id) == @name_ends_at(places[..at], id) }
+    invariant every id: Int, scope: Scope {
+      all.has(id, scope) == @is_under(places[..at], id, scope)
+        and ending.has(id, scope) == @ends_at(places[..at], id, scope)
+    }
 
     node = @node_of(place)
-
     if place.passed == node.label_size { @add_own(node, edit ending) }
     @add_branch(place, edit all)
   }
@@ -173,7 +174,7 @@ pub fn Tree.entries(self, places: [Place]) -> List<Int> {
 // order that they're given.
 pub fn Tree.those_ending_at(self, place: Place, ids: [Int]) -> List<Int> {
   proved require @has(place)
-  claim result == ids.filter(id => @book.completes(place.keys, id, :exact))
+  claim result == ids.filter(id => @book.completes(place.keys, id, :exact, :all_ways))
   claim never panics
 
   node = @node_of(place)
@@ -182,15 +183,19 @@ pub fn Tree.those_ending_at(self, place: Place, ids: [Int]) -> List<Int> {
 
   var ending = found.by_name + found.by_word
   sort_distinct(edit ending)
-  proof filter_same(ids, id => is_among(ending, id), id => @book.completes(place.keys, id, :exact))
+  proof filter_same(
+    ids,
+    id => is_among(ending, id),
+    id => @book.completes(place.keys, id, :exact, :all_ways),
+  )
   ids.filter(id => is_among(ending, id))
 }
 
 // Returns each of `all` once, starting with those that were found by name.
 fn in_menu_order(take ending: Found, take all: Found) -> List<Int> {
   proved require every id in ending.by_name { all.by_name.has(id) }
-  proved require every id in ending.by_word { all.has(id) }
-  claim is_listed(result, id => all.has(id), id => tier_among(ending, all, id))
+  proved require every id in ending.by_word { all.has(id, :all_ways) }
+  claim is_listed(result, id => all.has(id, :all_ways), id => tier_among(ending, all, id))
   claim never panics
 
   sort_distinct(edit all.by_name)
@@ -231,13 +236,9 @@ inline fn is_among(ascending: [Int], id: Int) -> Bool {
 // Appends the entry of each route through this place, so an entry may be appended more than once.
 fn Tree.add_branch(self, place: Place, edit entries: Found) {
   proved require @has(place)
-  claim every id: Int {
-    entries.has(id) == ((old entries).has(id) or @book.finds(place.keys, id, :exact))
-  }
-
-  claim every id: Int {
-    entries.by_name.has(id)
-      == ((old entries).by_name.has(id) or @book.finds_by_name(place.keys, id, :exact))
+  claim every id: Int, scope: Scope {
+    entries.has(id, scope)
+      == ((old entries).has(id, scope) or @book.finds(place.keys, id, :exact, scope))
   }
 
   claim never panics
@@ -247,14 +248,9 @@ fn Tree.add_branch(self, place: Place, edit entries: Found) {
   while unread > 0 {
     invariant unread == branches.size and @layout().are_adjacent(branches, at)
     invariant unread <= 1 + 16 * min(max(at, 0), @bytes.size)
-    invariant every id: Int {
-      (entries.has(id) or is_in_any(@book, branches, id))
-        == ((old entries).has(id) or @book.finds(place.keys, id, :exact))
-    }
-
-    invariant every id: Int {
-      (entries.by_name.has(id) or name_is_in_any(@book, branches, id))
-        == ((old entries).by_name.has(id) or @book.finds_by_name(place.keys, id, :exact))
+    invariant every id: Int, scope: Scope {
+      (entries.has(id, scope) or is_in_any(@book, branches, id, scope))
+        == ((old entries).has(id, scope) or @book.finds(place.keys, id, :exact, scope))
     }
 
     decreases max(@bytes.size - at, 0)
@@ -325,13 +321,9 @@ inline fn Tree.child_over(self, node: Node, target: Int, key: ProofOnly<Digit>) 
 
 inline fn Tree.add_own(self, node: Node, edit entries: Found) {
   proved require @is_node(node)
-  claim every id: Int {
-    entries.has(id) == ((old entries).has(id) or @book.completes(node.stem, id, :exact))
-  }
-
-  claim every id: Int {
-    entries.by_name.has(id)
-      == ((old entries).by_name.has(id) or @book.completes_name(node.stem, id, :exact))
+  claim every id: Int, scope: Scope {
+    entries.has(id, scope)
+      == ((old entries).has(id, scope) or @book.completes(node.stem, id, :exact, scope))
   }
 
   claim never panics
@@ -340,14 +332,10 @@ inline fn Tree.add_own(self, node: Node, edit entries: Found) {
   proof @ids_are_there(node)
   proof own_ids_are_completed(@book, node.stem)
   for i in 0..node.own_count {
-    invariant every id: Int {
-      entries.has(id) == ((old entries).has(id) or own[..i].has(id))
-    }
-
-    invariant every id: Int {
-      entries.by_name.has(id)
-        == ((old entries).by_name.has(id)
-          or (own[..i].has(id) and @book.completes_name(node.stem, id, :exact)))
+    invariant every id: Int, scope: Scope {
+      entries.has(id, scope)
+        == ((old entries).has(id, scope)
+          or (own[..i].has(id) and @book.completes(node.stem, id, :exact, scope)))
     }
 
     stored = numbers.load(@bytes, node.ids_at + i * @id_width, @id_width)

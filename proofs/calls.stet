@@ -3,14 +3,14 @@ part of keypad
 
 proof fn Directory.finds_matches(self, digits: [Digit], fit: Fit) {
   claim every id: Int {
-    @tree.book.finds(digits, id, fit)
+    @tree.book.finds(digits, id, fit, :all_ways)
       == (@entries.get(id) is some(entry) and entry.matches(digits, fit, @word_search))
   } by {
-    @tree.book.finds_by_ways(digits, id, fit)
+    @tree.book.finds_by_ways(digits, id, fit, :all_ways)
   }
 
   claim every id: Int {
-    @tree.book.completes(digits, id, fit)
+    @tree.book.completes(digits, id, fit, :all_ways)
       == (@entries.get(id) is some(entry) and entry.is_spelled_by(digits, fit, @word_search))
   }
 }
@@ -19,7 +19,8 @@ proof fn Directory.tiers_agree(self, digits: [Digit], fit: Fit) {
   claim every id, entry in @entries {
     @tree.book.tier(digits, id, fit) == entry.tier(digits, fit, @word_search)
   } by {
-    @tree.book.finds_by_ways(digits, id, fit)
+    @tree.book.finds_by_ways(digits, id, fit, :names_only)
+    @tree.book.finds_by_ways(digits, id, fit, :all_ways)
   }
 }
 
@@ -32,10 +33,10 @@ proof fn Directory.counts_agree(self, digits: [Digit], fit: Fit) {
     @entries,
     entry => entry.matches(digits, fit, @word_search),
     matching.id_limit(@tree.book.ways),
-    id => @tree.book.finds(digits, id, fit),
+    id => @tree.book.finds(digits, id, fit, :all_ways),
   )
   prove every way in @tree.book.ways {
-    if fits(digits, way.keys, fit) { @tree.book.finds(digits, way.entry, fit) }
+    if fits(digits, way.keys, fit) { @tree.book.finds(digits, way.entry, fit, :all_ways) }
   }
 }
 

@@ -37,7 +37,8 @@ spec fn is_only_key(book: Book, keys: [Digit], next: Digit) -> Bool {
 spec fn own_ids(book: Book, stem: [Digit]) -> [Int] {
   opaque
 
-  range_list(0, matching.id_limit(book.ways)).filter(entry => book.completes(stem, entry, :exact))
+  range_list(0, matching.id_limit(book.ways))
+    .filter(entry => book.completes(stem, entry, :exact, :all_ways))
 }
 
 spec fn stored_id_of(book: Book, way: Way) -> Int {
@@ -46,7 +47,7 @@ spec fn stored_id_of(book: Book, way: Way) -> Int {
 
 // What's stored for one of a node's own entries.
 spec fn stored_id_at(book: Book, stem: [Digit], entry: Int) -> Int {
-  if book.completes_name(stem, entry, :exact) {
+  if book.completes(stem, entry, :exact, :names_only) {
     entry
   } else {
     matching.id_limit(book.ways) + entry

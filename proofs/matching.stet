@@ -12,8 +12,8 @@ pub proof fn Book.more_digits_never_add(self, digits: [Digit], longer: [Digit], 
   unfold @count(digits, fit)
   fewer_pass(
     id_limit(@ways),
-    entry => @finds(longer, entry, fit),
-    entry => @finds(digits, entry, fit),
+    entry => @finds(longer, entry, fit, :all_ways),
+    entry => @finds(digits, entry, fit, :all_ways),
   )
 }
 
@@ -87,7 +87,7 @@ pub proof fn Book.offer_has_count(self, ids: [Int], digits: [Digit], fit: Fit) {
   claim ids.size == @count(digits, fit) and ids.all_distinct(id => id)
   claim @has_match(digits, fit) == (ids.size > 0)
 
-  found = range_list(0, id_limit(@ways)).filter(entry => @finds(digits, entry, fit))
+  found = range_list(0, id_limit(@ways)).filter(entry => @finds(digits, entry, fit, :all_ways))
   prove every way in @ways {
     if fits(digits, way.keys, fit) { ids.has(way.entry) }
   }
@@ -98,16 +98,12 @@ pub proof fn Book.offer_has_count(self, ids: [Int], digits: [Digit], fit: Fit) {
   pigeonhole(found, id => id, ids)
 }
 
-pub proof fn Book.finds_by_ways(self, digits: [Digit], id: Int, fit: Fit) {
-  spec by_name = @ways_to(id, :by_name)
-  spec all = by_name + @ways_to(id, :by_word)
+pub proof fn Book.finds_by_ways(self, digits: [Digit], id: Int, fit: Fit, scope: Scope) {
+  spec all = @ways_to(id, :by_name) + if scope == :all_ways { @ways_to(id, :by_word) } else { [] }
 
-  claim @finds(digits, id, fit) == any keys in all { fits(digits, keys, fit) }
-  claim @completes(digits, id, fit)
+  claim @finds(digits, id, fit, scope) == any keys in all { fits(digits, keys, fit) }
+  claim @completes(digits, id, fit, scope)
     == any keys in all { fits(digits, keys, fit) and keys.size == digits.size }
-  claim @finds_by_name(digits, id, fit) == any keys in by_name { fits(digits, keys, fit) }
-  claim @completes_name(digits, id, fit)
-    == any keys in by_name { fits(digits, keys, fit) and keys.size == digits.size }
 }
 
 pub proof fn Book.no_match_is_final(self, digits: [Digit], more: [Digit], fit: Fit) {

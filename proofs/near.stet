@@ -43,11 +43,11 @@ pub proof fn has_the_near_misses(tree: Tree, group: [Place], digits: [Digit]) {
   }
 
   claim every id: Int {
-    tree.is_under(group, id) == tree.book.finds(digits, id, :one_wrong)
+    tree.is_under(group, id, :all_ways) == tree.book.finds(digits, id, :one_wrong, :all_ways)
   }
 
   claim every id: Int {
-    tree.ends_at(group, id) == tree.book.completes(digits, id, :one_wrong)
+    tree.ends_at(group, id, :all_ways) == tree.book.completes(digits, id, :one_wrong, :all_ways)
   }
 
   claim tree.book.has_match(digits, :one_wrong) == (group.size > 0)
@@ -86,8 +86,8 @@ proof fn count_is_between(tree: Tree, group: [Place], digits: [Digit]) {
     unfold tree.book.count(place.keys, :exact)
     matching.fewer_pass(
       limit,
-      id => tree.book.finds(place.keys, id, :exact),
-      id => tree.book.finds(digits, id, :one_wrong),
+      id => tree.book.finds(place.keys, id, :exact, :all_ways),
+      id => tree.book.finds(digits, id, :one_wrong, :all_ways),
     )
   }
 }
@@ -95,7 +95,7 @@ proof fn count_is_between(tree: Tree, group: [Place], digits: [Digit]) {
 proof fn at_most_the_total(tree: Tree, group: [Place]) {
   spec limit = matching.id_limit(tree.book.ways)
 
-  claim range_list(0, limit).filter(id => tree.is_under(group, id)).size
+  claim range_list(0, limit).filter(id => tree.is_under(group, id, :all_ways)).size
     <= total_count(tree.book, group)
 
   if group.last() is some(last) {
@@ -104,9 +104,9 @@ proof fn at_most_the_total(tree: Tree, group: [Place]) {
     unfold tree.book.count(last.keys, :exact)
     either_passes(
       limit,
-      id => tree.is_under(group, id),
-      id => tree.is_under(before, id),
-      id => tree.book.finds(last.keys, id, :exact),
+      id => tree.is_under(group, id, :all_ways),
+      id => tree.is_under(before, id, :all_ways),
+      id => tree.book.finds(last.keys, id, :exact, :all_ways),
     )
   }
 }

@@ -196,7 +196,7 @@ proof fn group_count(routes: [Route], keys: [u8], book: Book, head: [Digit]) {
   matching.ascending_is_filter(
     entries_of(routes),
     matching.id_limit(book.ways),
-    entry => book.finds(head, entry, :exact),
+    entry => book.finds(head, entry, :exact, :all_ways),
   )
   unfold book.count(head, :exact)
 }
@@ -248,7 +248,7 @@ proof fn own_group(routes: [Route], keys: [u8], book: Book, stem: [Digit]) {
   matching.ascending_is_filter(
     entries_of(own),
     matching.id_limit(book.ways),
-    entry => book.completes(stem, entry, :exact),
+    entry => book.completes(stem, entry, :exact, :all_ways),
   )
 }
 
@@ -266,7 +266,7 @@ proof fn own_ids_are_stored(routes: [Route], keys: [u8], book: Book, stem: [Digi
   own_group(routes, keys, book, stem)
   sorting_keeps_order(routes, keys, stem.size, end_of_route)
   prove every entry in entries_of(own) {
-    has_route_by_name(own, entry) == book.completes_name(stem, entry, :exact)
+    has_route_by_name(own, entry) == book.completes(stem, entry, :exact, :names_only)
   }
 
   first_route_decides(own, limit)

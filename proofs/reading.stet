@@ -225,17 +225,17 @@ proof fn Layout.without_children(self, stem: [Digit]) {
 
   filter_same(
     range_list(0, matching.id_limit(@book.ways)),
-    entry => @book.completes(stem, entry, :exact),
-    entry => @book.finds(stem, entry, :exact),
+    entry => @book.completes(stem, entry, :exact, :all_ways),
+    entry => @book.finds(stem, entry, :exact, :all_ways),
   )
   unfold @book.count(stem, :exact)
 }
 
 proof fn own_ids_are_completed(book: Book, stem: [Digit]) {
   claim own_ids(book, stem).size <= 1 << 48
-  claim every id in own_ids(book, stem) { book.completes(stem, id, :exact) }
+  claim every id in own_ids(book, stem) { book.completes(stem, id, :exact, :all_ways) }
   claim every id: Int {
-    if book.completes(stem, id, :exact) { own_ids(book, stem).has(id) }
+    if book.completes(stem, id, :exact, :all_ways) { own_ids(book, stem).has(id) }
   }
 }
 

@@ -1,32 +1,26 @@
 // The order of the nodes, which the walks over a branch and down to an offset rely on.
 part of tree
 
-pub spec fn Tree.is_under(self, places: [Place], id: Int) -> Bool {
-  any place in places { @book.finds(place.keys, id, :exact) }
+// Whether one of the entry's routes goes through any of the places.
+pub spec fn Tree.is_under(self, places: [Place], id: Int, scope: Scope) -> Bool {
+  any place in places { @book.finds(place.keys, id, :exact, scope) }
 }
 
-pub spec fn Tree.ends_at(self, places: [Place], id: Int) -> Bool {
-  any place in places { @book.completes(place.keys, id, :exact) }
-}
-
-pub spec fn Tree.name_is_under(self, places: [Place], id: Int) -> Bool {
-  any place in places { @book.finds_by_name(place.keys, id, :exact) }
-}
-
-pub spec fn Tree.name_ends_at(self, places: [Place], id: Int) -> Bool {
-  any place in places { @book.completes_name(place.keys, id, :exact) }
+// Whether one of the entry's routes ends at any of the places.
+pub spec fn Tree.ends_at(self, places: [Place], id: Int, scope: Scope) -> Bool {
+  any place in places { @book.completes(place.keys, id, :exact, scope) }
 }
 
 pub spec fn Tree.tier(self, places: [Place], id: Int) -> Int {
-  if @name_ends_at(places, id) { return 0 }
-  if @name_is_under(places, id) { return 1 }
-  if @ends_at(places, id) { 2 } else { 3 }
+  if @ends_at(places, id, :names_only) { return 0 }
+  if @is_under(places, id, :names_only) { return 1 }
+  if @ends_at(places, id, :all_ways) { 2 } else { 3 }
 }
 
 spec fn tier_among(ending: Found, all: Found, id: Int) -> Int {
   if ending.by_name.has(id) { return 0 }
   if all.by_name.has(id) { return 1 }
-  if ending.has(id) { 2 } else { 3 }
+  if ending.has(id, :all_ways) { 2 } else { 3 }
 }
 
 pub spec fn Tree.stem(self, keys: [Digit]) -> [Digit] { stem_of(@book, keys) }
@@ -39,14 +33,9 @@ spec fn Layout.are_adjacent(self, branches: [List<Digit>], at: Int) -> Bool {
     and @are_adjacent(branches[1..], @branch_end(first))
 }
 
-spec fn is_in_any(book: Book, branches: [List<Digit>], id: Int) -> Bool {
+spec fn is_in_any(book: Book, branches: [List<Digit>], id: Int, scope: Scope) -> Bool {
   first = branches.first() else return false
-  book.finds(first, id, :exact) or is_in_any(book, branches[1..], id)
-}
-
-spec fn name_is_in_any(book: Book, branches: [List<Digit>], id: Int) -> Bool {
-  first = branches.first() else return false
-  book.finds_by_name(first, id, :exact) or name_is_in_any(book, branches[1..], id)
+  book.finds(first, id, :exact, scope) or is_in_any(book, branches[1..], id, scope)
 }
 
 // The heads of a node's children from some key up, followed by `rest`.
@@ -76,45 +65,28 @@ proof fn Layout.children_are_adjacent(self, stem: [Digit], key: Int, rest: [List
   }
 }
 
-proof fn children_have_the_rest(book: Book, stem: [Digit], key: Int, rest: [List<Digit>], id: Int) {
-  spec all = with_children(book, stem, key, rest)
-
-  require 0 <= key <= 10
-  decreases 10 - key
-
-  claim is_in_any(book, all, id)
-    == (is_in_any(book, rest, id) or any way in book.ways {
-      way.entry == id
-        and is_start(stem, way.keys)
-        and way.keys.size > stem.size
-        and way.keys[stem.size] >= key
-    })
-
-  if key < 10 { children_have_the_rest(book, stem, key + 1, rest, id) }
-}
-
-proof fn children_have_the_other_names(
+proof fn children_have_the_rest(
   book: Book,
   stem: [Digit],
   key: Int,
   rest: [List<Digit>],
   id: Int,
+  scope: Scope,
 ) {
   spec all = with_children(book, stem, key, rest)
 
   require 0 <= key <= 10
   decreases 10 - key
 
-  claim name_is_in_any(book, all, id)
-    == (name_is_in_any(book, rest, id) or any way in book.ways {
-      way.entry == id
-        and way.kind == :by_name
+  claim is_in_any(book, all, id, scope)
+    == (is_in_any(book, rest, id, scope) or any way in book.ways {
+      way.leads_to(id, scope)
         and is_start(stem, way.keys)
         and way.keys.size > stem.size
         and way.keys[stem.size] >= key
     })
 
-  if key < 10 { children_have_the_other_names(book, stem, key + 1, rest, id) }
+  if key < 10 { children_have_the_rest(book, stem, key + 1, rest, id, scope) }
 }
 
 // Once a node has been read, its children take its place among the branches that are left.
@@ -126,18 +98,11 @@ proof fn Layout.next_in_order(self, branches: [List<Digit>], at: Int) {
 
   claim @are_adjacent(left, @child_at(stem, 0))
   claim left.size == branches.size - 1 + @children(stem, 0).keys.count_ones()
-  claim every id: Int {
-    is_in_any(@book, branches, id)
-      == (@book.completes(stem, id, :exact) or is_in_any(@book, left, id))
+  claim every id: Int, scope: Scope {
+    is_in_any(@book, branches, id, scope)
+      == (@book.completes(stem, id, :exact, scope) or is_in_any(@book, left, id, scope))
   } by {
-    children_have_the_rest(@book, stem, 0, branches[1..], id)
-  }
-
-  claim every id: Int {
-    name_is_in_any(@book, branches, id)
-      == (@book.completes_name(stem, id, :exact) or name_is_in_any(@book, left, id))
-  } by {
-    children_have_the_other_names(@book, stem, 0, branches[1..], id)
+    children_have_the_rest(@book, stem, 0, branches[1..], id, scope)
   }
 
   @to_stem(branches[0])
