@@ -191,8 +191,15 @@ spec fn Call.is_list(self, ids: [Int], fit: Fit) -> Bool {
     and matching.is_listed(
       ids,
       id => entries.get(id) is some(entry) and entry.matches(@dialed, fit, @directory.word_search),
-      id => entries.get(id)?.tier(@dialed, fit, @directory.word_search) else 3,
+      id => @tier(id, fit),
     )
+}
+
+// An id with no entry is never in a list, so its tier doesn't matter.
+spec fn Call.tier(self, id: Int, fit: Fit) -> Tier {
+  opaque
+
+  @directory.entries.get(id)?.tier(@dialed, fit, @directory.word_search) else :start_of_way_by_word
 }
 
 // What's left of a whole menu: its entries up to the limit, and later ones that are dialed in full.

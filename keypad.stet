@@ -8,7 +8,7 @@ must only panic explicitly
 part calls, promises, proofs/calls
 
 import ./letters
-import ./matching { Digits, Fit, Id, fits }
+import ./matching { Digits, Fit, Id, Tier, fits }
 import ./names { Names }
 import ./near
 import ./spelling { Spelling, can_be_dialed, keys_of }
@@ -82,12 +82,11 @@ spec fn Entry.is_spelled_by(self, digits: [Digit], fit: Fit, word_search: WordSe
   any keys in @ways(word_search) { fits(digits, keys, fit) and keys.size == digits.size }
 }
 
-// Which part of a list the entry is in. Those that match without word search come first, and each
-// of the two groups starts with those that have been dialed to their end.
-spec fn Entry.tier(self, digits: [Digit], fit: Fit, word_search: WordSearch?) -> Int {
-  if @is_spelled_by(digits, fit, none) { return 0 }
-  if @matches(digits, fit, none) { return 1 }
-  if @is_spelled_by(digits, fit, word_search) { 2 } else { 3 }
+// Which part of a list the entry is in. It doesn't use `tier_by`, so that it checks that too.
+spec fn Entry.tier(self, digits: [Digit], fit: Fit, word_search: WordSearch?) -> Tier {
+  if @is_spelled_by(digits, fit, none) { return :whole_name }
+  if @matches(digits, fit, none) { return :start_of_name }
+  if @is_spelled_by(digits, fit, word_search) { :whole_way_by_word } else { :start_of_way_by_word }
 }
 
 pub fn clinic(name: Str, aliases: [Str] = []) -> Entry {

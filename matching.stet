@@ -70,11 +70,23 @@ pub spec fn Book.completes(self, digits: [Digit], entry: Int, fit: Fit, scope: S
   }
 }
 
-// Which of the four parts of a list an entry is in.
-pub spec fn Book.tier(self, digits: [Digit], entry: Int, fit: Fit) -> Int {
-  if @completes(digits, entry, fit, :names_only) { return 0 }
-  if @finds(digits, entry, fit, :names_only) { return 1 }
-  if @completes(digits, entry, fit, :all_ways) { 2 } else { 3 }
+// The four parts of a list, in order. An entry is in the first that the digits dial for it.
+pub type Tier = whole_name | start_of_name | whole_way_by_word | start_of_way_by_word
+
+pub spec fn Tier.is_before(self, other: Tier) -> Bool { Int(self) < Int(other) }
+
+// The tier of an entry that matches, given the scopes in which it's dialed in full, and at all.
+pub spec fn tier_by(is_completed: fn(Scope) -> Bool, is_found: fn(Scope) -> Bool) -> Tier {
+  if is_completed(:names_only) { return :whole_name }
+  if is_found(:names_only) { return :start_of_name }
+  if is_completed(:all_ways) { :whole_way_by_word } else { :start_of_way_by_word }
+}
+
+pub spec fn Book.tier(self, digits: [Digit], entry: Int, fit: Fit) -> Tier {
+  tier_by(
+    scope => @completes(digits, entry, fit, scope),
+    scope => @finds(digits, entry, fit, scope),
+  )
 }
 
 // Whether the list has each entry that the digits find, once, and no other, in the order of their
@@ -139,16 +151,21 @@ pub spec fn is_ascending(ids: [Int]) -> Bool {
   }
 }
 
-// Whether the list has each member once and nothing else, with lower tiers first, and each tier in
-// ascending order.
-pub spec fn is_listed(ids: [Int], is_member: fn(Int) -> Bool, tier: fn(Int) -> Int) -> Bool {
+// Whether earlier tiers come first, and each tier is in ascending order.
+pub spec fn is_in_order(ids: [Int], tier: fn(Int) -> Tier) -> Bool {
+  every j in 0..ids.size {
+    every i in 0..j {
+      (first, second) = (tier(ids[i]), tier(ids[j]))
+      if first == second { ids[i] < ids[j] } else { first.is_before(second) }
+    }
+  }
+}
+
+// Whether the list has each member once and nothing else, in that order.
+pub spec fn is_listed(ids: [Int], is_member: fn(Int) -> Bool, tier: fn(Int) -> Tier) -> Bool {
   (every id in ids { is_member(id) })
     and (every id: Int {
       if is_member(id) { ids.has(id) }
     })
-    and every j in 0..ids.size {
-      every i in 0..j {
-        if tier(ids[i]) == tier(ids[j]) { ids[i] < ids[j] } else { tier(ids[i]) < tier(ids[j]) }
-      }
-    }
+    and is_in_order(ids, tier)
 }

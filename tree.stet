@@ -21,7 +21,7 @@
 part packing, proofs/layout, proofs/packing, proofs/reading, proofs/walking
 
 import ./letters { Digit }
-import ./matching { Book, Id, Kind, Scope, Way, is_ascending, is_listed, is_start }
+import ./matching { Book, Id, Kind, Scope, Tier, Way, is_ascending, is_listed, is_start }
 import ./numbers
 
 const child_bits: u16 = 0x3ff
@@ -210,7 +210,13 @@ fn in_menu_order(take ending: Found, take all: Found) -> List<Int> {
 // Returns `all`, with those that are in `first` moved to the front.
 inline fn starting_with(take first: List<Int>, take all: List<Int>) -> List<Int> {
   proved require is_ascending(all) and every id in first { all.has(id) }
-  claim is_listed(result, id => all.has(id), id => if first.has(id) { 0 } else { 1 })
+
+  // Any two tiers give the same order, so this serves for the routes by word too.
+  claim is_listed(
+    result,
+    id => all.has(id),
+    id => if first.has(id) { :whole_name } else { :start_of_name },
+  )
   claim never panics
 
   if first.is_empty() { return all }

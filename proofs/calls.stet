@@ -323,12 +323,11 @@ proof fn Call.list_starts_list(self, other: Call, ids: [Int], longer: [Int]) {
   require @is_list(ids, :exact) and other.is_list(longer, :exact)
   claim ids.is_prefix_of(longer)
 
-  entries = @directory.entries
-  search = other.directory.word_search
-  matching.lower_tiers_come_first(
+  matching.earlier_tiers_come_first(
     ids,
     longer,
-    id => entries.get(id)?.tier(@dialed, :exact, search) else 3,
+    id => other.tier(id, :exact),
+    :start_of_name,
     ids.size,
   )
 }
@@ -396,11 +395,11 @@ proof fn Call.has_one_list(self, ids: [Int], others: [Int], fit: Fit) {
   require @is_list(ids, fit) and @is_list(others, fit)
   claim ids == others
 
-  // Taking 2 from each tier makes all four of them lower ones.
-  matching.lower_tiers_come_first(
+  matching.earlier_tiers_come_first(
     ids,
     others,
-    id => (@directory.entries.get(id)?.tier(@dialed, fit, @directory.word_search) else 3) - 2,
+    id => @tier(id, fit),
+    :start_of_way_by_word,
     ids.size,
   )
 }

@@ -180,21 +180,19 @@ proof fn Book.these_digits_do(self, digits: [Digit], these: Digits, count: Int, 
   }
 }
 
-pub spec fn is_in_order(ids: [Int], tier: fn(Int) -> Int) -> Bool {
-  every j in 0..ids.size {
-    every i in 0..j {
-      if tier(ids[i]) == tier(ids[j]) { ids[i] < ids[j] } else { tier(ids[i]) < tier(ids[j]) }
-    }
-  }
-}
-
-// If one list has just the first two tiers of another, they agree on its first `count` ids.
-pub proof fn lower_tiers_come_first(ids: [Int], longer: [Int], tier: fn(Int) -> Int, count: Int) {
+// If one list has just the tiers of another up to `last`, they agree on its first `count` ids.
+pub proof fn earlier_tiers_come_first(
+  ids: [Int],
+  longer: [Int],
+  tier: fn(Int) -> Tier,
+  last: Tier,
+  count: Int,
+) {
   require is_in_order(ids, tier) and is_in_order(longer, tier) and 0 <= count <= ids.size
-  require every id in ids { tier(id) < 2 and longer.has(id) }
-  require every id in longer { tier(id) >= 2 or ids.has(id) }
+  require every id in ids { not last.is_before(tier(id)) and longer.has(id) }
+  require every id in longer { last.is_before(tier(id)) or ids.has(id) }
   decreases count
   claim count <= longer.size and every i in 0..count { ids[i] == longer[i] }
 
-  if count > 0 { lower_tiers_come_first(ids, longer, tier, count - 1) }
+  if count > 0 { earlier_tiers_come_first(ids, longer, tier, last, count - 1) }
 }

@@ -11,16 +11,12 @@ pub spec fn Tree.ends_at(self, places: [Place], id: Int, scope: Scope) -> Bool {
   any place in places { @book.completes(place.keys, id, :exact, scope) }
 }
 
-pub spec fn Tree.tier(self, places: [Place], id: Int) -> Int {
-  if @ends_at(places, id, :names_only) { return 0 }
-  if @is_under(places, id, :names_only) { return 1 }
-  if @ends_at(places, id, :all_ways) { 2 } else { 3 }
+pub spec fn Tree.tier(self, places: [Place], id: Int) -> Tier {
+  matching.tier_by(scope => @ends_at(places, id, scope), scope => @is_under(places, id, scope))
 }
 
-spec fn tier_among(ending: Found, all: Found, id: Int) -> Int {
-  if ending.by_name.has(id) { return 0 }
-  if all.by_name.has(id) { return 1 }
-  if ending.has(id, :all_ways) { 2 } else { 3 }
+spec fn tier_among(ending: Found, all: Found, id: Int) -> Tier {
+  matching.tier_by(scope => ending.has(id, scope), scope => all.has(id, scope))
 }
 
 pub spec fn Tree.stem(self, keys: [Digit]) -> [Digit] { stem_of(@book, keys) }
