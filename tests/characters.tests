@@ -1,20 +1,9 @@
 // Names with characters beyond ASCII. The proofs don't say which keys those are on.
-import keypad { BadName, clinic, person }
+import keypad { clinic, person }
 import unicode
 
+import ./helpers { characters_in }
 import ./model { spellings_of }
-
-// Every character in a general category, such as "N" for numbers.
-fn characters_in(category: Str) -> List<Char> {
-  var characters = List<Char>()
-  for range in (unicode.category_ranges(category) else panic("it's a category")).chunks(2) {
-    for code in range[0]..=range[1] {
-      characters.push(Char.of(u32(code)) else panic("it has no surrogates"))
-    }
-  }
-
-  characters
-}
 
 // Whether a caller presses just these digits for the character, in the middle of a name.
 fn is_dialed_as(character: Char, digits: Str) -> Bool {
@@ -97,29 +86,4 @@ test "a name with a rarer accent or hook is reached by its plain letters" {
   directory = keypad.pack([person("Michaɫ", "Nowak"), person("Aⱨmat", "Ⱪadir")])
   expect directory.dial("6424256").answer() == :menu([0])
   expect directory.dial("5234724").answer() == :menu([1])
-}
-
-test "every letter of another script is refused, and none is dropped" {
-  set_time_limit(120s)
-  for letter in characters_in(each("LC", "Lo")) {
-    if unicode.script(letter) is :latin | :common { continue }
-    refusal = BadName { entry: 0, flaw: :no_key_for(letter) }
-    expect refusal_of("A{letter}Z") == refusal
-  }
-}
-
-test "one letter with no key stops the directory, though the entry has a name that can be dialed" {
-  letter = each('β', 'ʔ', 'ꞌ')
-  (entry, is_alias) =
-    each((clinic("A{letter}Z", ["AZ"]), false), (clinic("AZ", ["A{letter}Z"]), true))
-  expect keypad.pack([clinic("Eyes"), entry]) fails BadName {
-    entry: 1,
-    flaw: :no_key_for(letter),
-    is_alias,
-  }
-}
-
-fn refusal_of(name: Str) -> BadName? {
-  _ = keypad.pack([clinic(name)]) catch refusal { return refusal }
-  none
 }

@@ -121,3 +121,7 @@ test "a person with no surname is found without their title, but only a clinic's
   expect directory.dial("25683733").answer() is :no_match                  // CLOUDRED
   expect searchable([clinic("Dr. Red Cloud")], ["dr"]).dial("25683733").answer() == :menu([0])
 }
+
+test "an item that would be refused as a name is ignored, and the directory is still packed" {
+  expect searchable([clinic("Eye Care")], ["care 王", "�", ""]).dial("2273").answer() == :menu([0])
+}

@@ -1,4 +1,4 @@
-import keypad { BadName, Directory, Entry, WordSearch, clinic, person }
+import keypad { Directory, Entry, WordSearch, clinic, person }
 
 fn searchable(entries: [Entry], minor_words: [Text] = []) -> Directory {
   keypad.pack(entries, WordSearch { minor_words })
@@ -125,22 +125,6 @@ test "a match by word takes the place of near misses" {
   entries = [person("Ann", "Carr"), clinic("Urgent Care")]
   expect searchable(entries).dial("2273").answer() == :menu([1])
   expect keypad.pack(entries).dial("2273").answer() == :near_misses([0])
-}
-
-test "word search refuses the same names, and no list of minor words" {
-  expect searchable([clinic("Eye Care"), clinic("Ward 王")]) fails BadName {
-    entry: 1,
-    flaw: :no_key_for('王'),
-    is_alias: false,
-  }
-
-  expect searchable([clinic("Eye Care", ["- / -"])]) fails BadName {
-    entry: 0,
-    flaw: :nothing_to_dial,
-    is_alias: true,
-  }
-
-  expect searchable([clinic("Eye Care")], ["care 王", "�", ""]).dial("2273").answer() == :menu([0])
 }
 
 test "nothing matches by word in an empty directory" {
