@@ -2,6 +2,9 @@
 import keypad { Answer, Digit, Directory, Entry, Name, WordSearch }
 import random
 
+import ./generators {
+  crowded_entries, crowded_word, phrase, some_call, varied_entries, varied_word, wordy_entries,
+}
 import ./model { Model, spellings_of }
 
 // Presses each digit, and compares everything that a call can say with the model.
@@ -35,35 +38,22 @@ fn check_limit(directory: Directory, model: Model, digits: Str, menu_size: Int, 
   }
 }
 
-// With short words on so few keys, names often share digits, start each other or are the same.
-fn crowded_word(edit rng: random.Rng) -> Text {
-  var word = ""
-  for _ in 0..=rng.below(3) { word.push("aBdEz0".bytes[rng.below(6)]) }
-  word
-}
+// Reads every entry back, and then makes a call for each number of wrong digits in `slips`.
+fn check_directory(
+  edit rng: random.Rng,
+  entries: [Entry],
+  word_search: WordSearch?,
+  slips: [Int],
+  largest_menu_size: Int,
+) {
+  directory = keypad.pack(entries, word_search)
+  for id, entry in entries { expect directory.entry(id) == entry }
 
-fn crowded_name(edit rng: random.Rng) -> Name {
-  first = crowded_word(edit rng)
-  if rng.chance(0.5) { :clinic(first) } else { :person(first, crowded_word(edit rng)) }
-}
-
-fn crowded_entries(edit rng: random.Rng, count: Int) -> List<Entry> {
-  var entries = List<Entry>()
-  for _ in 0..count {
-    name = crowded_name(edit rng)
-    aliases = List.filled_by(rng.below(3), _ => crowded_name(edit rng))
-
-    // Some entries share all the names of an earlier one.
-    if rng.chance(0.3) and rng.choice(entries) is some(twin) {
-      entries.push(
-        if rng.chance(0.5) { twin } else { Entry { ..twin, aliases: twin.aliases + [name] } }
-      )
-    } else {
-      entries.push(Entry { name, aliases })
-    }
+  model = Model(entries, word_search)
+  for count in slips {
+    digits = some_call(edit rng, model, count)
+    check_call(directory, model, digits, 1 + rng.below(largest_menu_size))
   }
-
-  entries
 }
 
 test "calls agree with the model in crowded directories" (seed: u32) {
@@ -89,62 +79,10 @@ test "calls agree with the model in every directory of two entries with two shor
   }
 }
 
-// These reach all ten keys, and have characters of every size that take no key, one or two.
-const varied_characters = "aBdEgIjLmOpSuVwZ019éÉñŁữßÆþ𝟕 -'’.&ʻ\u{301}"
-
-// It may be empty, or have nothing to dial.
-fn varied_word(edit rng: random.Rng) -> Text {
-  characters = varied_characters.char_list()
-  var word = ""
-  for _ in 0..rng.below(5) { word.push_char(characters[rng.below(characters.size)]) }
-  word
-}
-
-fn varied_name(edit rng: random.Rng, words: [Text]) -> Name {
-  loop {
-    (first, second) = (words[rng.below(words.size)], words[rng.below(words.size)])
-    name: Name = if rng.chance(0.3) { :clinic("{first} {second}") } else { :person(first, second) }
-    if not spellings_of(Entry { name }).has("") { return name }
-  }
-}
-
-// The names are drawn from a few words, so that many of them overlap.
-fn varied_entries(edit rng: random.Rng, count: Int) -> List<Entry> {
-  words = List.filled_by(2 + count / 8, _ => varied_word(edit rng)) + ["", "-", "Ng"]
-  List.filled_by(count, _ => Entry {
-    name: varied_name(edit rng, words),
-    aliases: List.filled_by(rng.below(3), _ => varied_name(edit rng, words)),
-  })
-}
-
-// One way to dial some entry, to a digit past its end, with up to that many digits changed.
-fn some_call(edit rng: random.Rng, model: Model, slips: Int) -> Text {
-  ways = model.spellings[rng.below(model.spellings.size)]
-  var digits = "{ways[rng.below(ways.size)]}{rng.below(10)}"
-  for _ in 0..slips {
-    at = rng.below(digits.size)
-    digits = "{digits[..at]}{rng.below(10)}{digits[at + 1..]}"
-  }
-
-  digits
-}
-
-// Dials some names to one digit past their end, with no wrong digit, and then one, and then two.
-fn check_varied_directory(edit rng: random.Rng, size: Int) {
-  entries = varied_entries(edit rng, size)
-  directory = keypad.pack(entries)
-  for id, entry in entries { expect directory.entry(id) == entry }
-
-  model = Model(entries)
-  for slips in 0..3 {
-    digits = some_call(edit rng, model, slips)
-    check_call(directory, model, digits, 1 + rng.below(9))
-  }
-}
-
 test "calls agree with the model on accents, punctuation and missing names" (seed: u32) {
   var rng = random.new(seed)
-  check_varied_directory(edit rng, 1 + rng.below(40))
+  entries = varied_entries(edit rng, 1 + rng.below(40))
+  check_directory(edit rng, entries, none, slips: [0, 1, 2], largest_menu_size: 9)
 }
 
 // A count needs a second byte from 128 entries on, and an id from 257.
@@ -152,7 +90,8 @@ test "calls agree with the model where counts and ids outgrow a byte" {
   set_time_limit(120s)
   size = each(127, 128, 256, 257, 1000)
   var rng = random.new(u32(size * 4 + each(0..4)))
-  check_varied_directory(edit rng, size)
+  entries = varied_entries(edit rng, size)
+  check_directory(edit rng, entries, none, slips: [0, 1, 2], largest_menu_size: 9)
 }
 
 // The next two don't use the model's rules. They ask only whether a caller is well served.
@@ -196,58 +135,10 @@ test "one slip never leaves a caller with nothing" (seed: u32) {
 
 // The rest have word search on.
 
-// Up to four words, with marks between them that may or may not divide them.
-fn phrase(edit rng: random.Rng, words: [Text]) -> Text {
-  marks = "     \t\u{a0}-–/&+,()'._".char_list()
-  var text = ""
-  for _ in 0..rng.below(5) {
-    text.add("{words[rng.below(words.size)]}{marks[rng.below(marks.size)]}")
-  }
-
-  text.trim()
-}
-
-fn wordy_name(edit rng: random.Rng, words: [Text]) -> Name {
-  loop {
-    first = phrase(edit rng, words)
-    name: Name = if rng.chance(0.5) {
-      :clinic(first)
-    } else {
-      :person(first, phrase(edit rng, words))
-    }
-
-    if not spellings_of(Entry { name }).has("") { return name }
-  }
-}
-
-// The names and the minor words are all drawn from the same few words.
-fn wordy_entries(edit rng: random.Rng, count: Int) -> (List<Entry>, WordSearch) {
-  words = List.filled_by(2 + count / 8, _ => crowded_word(edit rng))
-    + List.filled_by(2 + count / 8, _ => varied_word(edit rng))
-  entries = List.filled_by(count, _ => Entry {
-    name: wordy_name(edit rng, words),
-    aliases: List.filled_by(rng.below(2), _ => wordy_name(edit rng, words)),
-  })
-
-  minor_words = List.filled_by(rng.below(3), _ => phrase(edit rng, words + ["王"]).upper_ascii())
-  (entries, WordSearch { minor_words })
-}
-
-fn check_wordy_directory(edit rng: random.Rng, size: Int) {
-  (entries, search) = wordy_entries(edit rng, size)
-  directory = keypad.pack(entries, search)
-  for id, entry in entries { expect directory.entry(id) == entry }
-
-  model = Model(entries, search)
-  for slips in [0, 0, 1, 1, 2] {
-    digits = some_call(edit rng, model, slips)
-    check_call(directory, model, digits, 1 + rng.below(4))
-  }
-}
-
 test "calls agree with the model with word search on" (seed: u32) {
   var rng = random.new(seed)
-  check_wordy_directory(edit rng, 1 + rng.below(16))
+  (entries, search) = wordy_entries(edit rng, 1 + rng.below(16))
+  check_directory(edit rng, entries, search, slips: [0, 0, 1, 1, 2], largest_menu_size: 4)
 }
 
 // An id that's stored for a new way needs a second byte from 129 entries on.
@@ -255,7 +146,8 @@ test "word search agrees with the model where counts and ids outgrow a byte" {
   set_time_limit(120s)
   size = each(128, 129, 256, 257)
   var rng = random.new(u32(size))
-  check_wordy_directory(edit rng, size)
+  (entries, search) = wordy_entries(edit rng, size)
+  check_directory(edit rng, entries, search, slips: [0, 0, 1, 1, 2], largest_menu_size: 4)
 }
 
 test "word search never loses a match, moves one down or offers one twice" (seed: u32) {
