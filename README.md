@@ -171,6 +171,6 @@ The claims are in keypad.stet and calls.stet, and promises.stet has them again f
 - **Stack and memory.** `pack` recurses once for each fork along a name. That's tested with 5,000 names that each start the next, and with word search on one name of 5,000 words. No proof covers running out of memory.
 - **Size and speed.** The packed size is only tested, and the times are only measured.
 
-The tests also check the claims' own wording, against two references that share no code with the package. tests/rules.tests compares every press with a plain model, on directories of up to 1,000 entries that have accents, punctuation and missing names. test/large.stet compares the answers, counts and lists of some 20,000 calls to a million entries with a sorted phone book, for aliases, both name orders and wrong digits. Both do the same with word search on, the first on up to 257 entries and the second with fewer calls. Limits are compared with the plain model only. test/large.stet just tries one on a menu of a million entries, and on 100,000 namesakes.
+The tests also check the claims' own wording, against two references that share no code with the package. tests/against_model.tests compares every press with a plain model, on directories of up to 1,000 entries that have accents, punctuation and missing names. test/large.stet compares the answers, counts and lists of some 20,000 calls to a million entries with a sorted phone book, for aliases, both name orders and wrong digits. Both do the same with word search on, the first on up to 257 entries and the second with fewer calls. Limits are compared with the plain model only. test/large.stet just tries one on a menu of a million entries, and on 100,000 namesakes.
 
 test/add.sh and test/readme.sh add the package to a new project with no proofs remembered, and the second runs the examples above. Two more scripts use such a project, and you run them by hand after any change to a claim or a proof. slow/prove_deps.sh proves every claim there, and slow/release.sh proves and releases the examples and a host of each call.

@@ -1,5 +1,11 @@
-import keypad { Answer, NotADigit, clinic, person }
+// Exact matches, and when they're offered, with no word search and no limit.
+import keypad { Answer, Digit, NotADigit, clinic, person }
+import random
 import tasks
+
+import ./generators { crowded_entries }
+import ./helpers { offered }
+import ./model { spellings_of }
 
 test "a person is found with the surname first or last" {
   directory = keypad.pack([clinic("Eyes"), person("Ann", "O'Neil")])
@@ -47,16 +53,31 @@ test "namesakes are offered as soon as they're all that's left" {
     == :menu([0, 1])
 }
 
-test "a name that starts longer ones is reached by finishing" {
-  directory = keypad.pack([clinic("Eye Surgery"), clinic("Eyewear"), clinic("Eye")])
+// The longer names are packed in both orders, to show that a menu follows the directory's order
+// and not that of their keys.
+test "finishing offers a name that starts longer ones, and then the rest in order" {
+  (first, second) = each(("Eye Surgery", "Eyewear"), ("Eyewear", "Eye Surgery"))
+  directory = keypad.pack([clinic(first), clinic(second), clinic("Eye")])
   call = directory.dial("393", menu_size: 2)
   expect call.answer() == :listen and call.finish() == :menu([2, 0, 1])
 }
 
-test "finishing offers every match, the name that was spelled and then the rest in order" {
-  directory = keypad.pack([clinic("Eyewear"), clinic("Eye Surgery"), clinic("Eye")])
-  call = directory.dial("393", menu_size: 2)
-  expect call.answer() == :listen and call.finish() == :menu([2, 0, 1])
+// This doesn't use the model's rules. It asks only whether a caller is well served.
+test "whoever spells a name is never offered a list without it, or with a repeat" (seed: u32) {
+  var rng = random.new(seed)
+  entries = crowded_entries(edit rng, 20)
+  directory = keypad.pack(entries)
+  for id, entry in entries {
+    for digits in spellings_of(entry) {
+      var call = directory.start_call(2)
+      for byte in digits.bytes {
+        answer = call.press(Digit(byte - '0'))
+        expect answer is :listen or (answer is :menu(ids) and ids.count(other => other == id) == 1)
+      }
+
+      expect offered(call.finish()).has(id)
+    }
+  }
 }
 
 test "nothing matches in an empty directory, or past the end of a name" {
@@ -82,7 +103,7 @@ test "tasks can share a directory" {
     var call = directory.start_call(1)
     for byte in digits.bytes {
       _ = tasks.sleep(1s)
-      _ = call.press(keypad.Digit(byte - '0'))
+      _ = call.press(Digit(byte - '0'))
     }
 
     call.answer()

@@ -1,11 +1,23 @@
 // What several files of tests share.
-import keypad { BadName, Entry, WordSearch }
+import keypad { Answer, BadName, Directory, Entry, WordSearch }
 import unicode
+
+// Packs the entries with word search on.
+pub fn searchable(entries: [Entry], minor_words: [Text] = []) -> Directory {
+  keypad.pack(entries, WordSearch { minor_words })
+}
 
 // Returns why `pack` refuses the entries, or none if it packs them.
 pub fn refusal_of(entries: [Entry], word_search: WordSearch? = none) -> BadName? {
   _ = keypad.pack(entries, word_search) catch refusal { return refusal }
   none
+}
+
+pub fn offered(answer: Answer) -> List<Int> {
+  match answer {
+    :menu(ids) | :near_misses(ids) => ids
+    :listen | :no_match => []
+  }
 }
 
 // Every character in a general category, such as "N" for numbers.

@@ -1,6 +1,12 @@
+// What `longest_menu` leaves out of a menu, and what it never does.
 import keypad { Digit, Directory, WordSearch, clinic, person }
+import random
 import sim
 import tasks
+
+import ./generators { crowded_entries, wordy_entries }
+import ./helpers { offered }
+import ./model { Model }
 
 fn smiths() -> Directory {
   people = ["Ann", "Bob", "Eva", "Joe", "Tom"].map(given => person(given, "Smith"))
@@ -118,6 +124,39 @@ test "an entry that's dialed in full by word stays, without those that come befo
   expect call.finish() == :menu([1, 2, 4, 0]) and call.left_out(call.finish()) == 2
 }
 
+test "entries that are dialed in full by a shared title or initial stay past the limit" {
+  entries = ["Eva", "Joe", "Tom"].map(given => person("Dr. {given} A.", "Smith"))
+  directory = keypad.pack(entries, WordSearch {})
+  for digits in ["3776484", "764842"] {  // DRSMITH and SMITHA
+    expect directory.dial(digits, menu_size: 2, longest_menu: 2).finish() == :menu([0, 1, 2])
+  }
+}
+
+test "no limit keeps an entry from a caller who dials it in full, in any way" (seed: u32) {
+  var rng = random.new(seed)
+  (wordy, search) = wordy_entries(edit rng, 10)
+  entries = wordy + crowded_entries(edit rng, 10)
+  for word_search in [none, some(search)] {
+    directory = keypad.pack(entries, word_search)
+    for id, ways in Model(entries, word_search).spellings {
+      for digits in ways {
+        expect offered(directory.dial(digits, menu_size: 1, longest_menu: 1).finish()).has(id)
+      }
+    }
+  }
+}
+
+test "a limit can leave out the only person with the surname that was spelled" {
+  people = [person("Ann", "Smithson"), person("Bob", "Smithson"), person("Zoe", "Smith")]
+  directory = keypad.pack(people)
+  var call = directory.dial("76484", menu_size: 2, longest_menu: 2)  // SMITH
+  expect call.finish() == :menu([0, 1]) and call.left_out(call.finish()) == 1
+  expect call.press(9) == :menu([2])
+
+  slipped = directory.dial("76494", menu_size: 2, longest_menu: 2)
+  expect slipped.finish() == :near_misses([0, 1, 2]) and slipped.left_out(slipped.finish()) == 0
+}
+
 test "asking about a menu from before the last press panics, and gives no wrong number" {
   sim.allow_panics(1)
   reply = tasks.isolated(() => {
@@ -146,32 +185,4 @@ test "calls that share a directory each have their own limit" {
   })
 
   expect answers == [:menu([0, 1]), :menu([0, 1, 2]), :menu([0, 1, 2, 3])]
-}
-
-test "entries that are dialed in full by a shared title or initial stay past the limit" {
-  entries = ["Eva", "Joe", "Tom"].map(given => person("Dr. {given} A.", "Smith"))
-  directory = keypad.pack(entries, WordSearch {})
-  for digits in ["3776484", "764842"] {  // DRSMITH and SMITHA
-    expect directory.dial(digits, menu_size: 2, longest_menu: 2).finish() == :menu([0, 1, 2])
-  }
-}
-
-test "a limit can leave out the only person with the surname that was spelled" {
-  people = [person("Ann", "Smithson"), person("Bob", "Smithson"), person("Zoe", "Smith")]
-  directory = keypad.pack(people)
-  var call = directory.dial("76484", menu_size: 2, longest_menu: 2)  // SMITH
-  expect call.finish() == :menu([0, 1]) and call.left_out(call.finish()) == 1
-  expect call.press(9) == :menu([2])
-
-  slipped = directory.dial("76494", menu_size: 2, longest_menu: 2)
-  expect slipped.finish() == :near_misses([0, 1, 2]) and slipped.left_out(slipped.finish()) == 0
-}
-
-test "a surname alone doesn't dial a person in full, even if their given name is minor" {
-  people = [person("Ann", "Smithson"), person("Dr.", "Smith")]
-  directory = keypad.pack(people, WordSearch { minor_words: ["dr"] })
-  call = directory.dial("76484", menu_size: 1, longest_menu: 1)  // SMITH
-  expect call.match_count() == 2
-  expect call.finish() == :menu([0]) and call.left_out(call.finish()) == 1
-  expect directory.dial("7648437", menu_size: 1, longest_menu: 1).answer() == :menu([1])  // SMITHDR
 }

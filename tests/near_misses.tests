@@ -1,4 +1,10 @@
+// What a caller is offered after a wrong digit.
 import keypad { Answer, clinic }
+import random
+
+import ./generators { crowded_entries }
+import ./helpers { offered }
+import ./model { spellings_of }
 
 test "any one digit can be wrong, and can be a key with no letters" {
   directory = keypad.pack([clinic("Eyes"), clinic("Lab")])
@@ -47,4 +53,18 @@ test "near misses wait until they fit in a menu, unless the caller finishes" {
 test "near misses that can't be separated are offered, even from different branches" {
   directory = keypad.pack([clinic("Tim"), clinic("Kim"), clinic("Sim")])
   expect directory.dial("1", menu_size: 2).answer() == :near_misses([0, 1, 2])
+}
+
+// This doesn't use the model's rules. It asks only whether a caller is well served.
+test "one slip never leaves a caller with nothing" (seed: u32) {
+  var rng = random.new(seed)
+  entries = crowded_entries(edit rng, 20)
+  directory = keypad.pack(entries)
+  for id, entry in entries {
+    for digits in spellings_of(entry) {
+      at = rng.below(digits.size)
+      call = directory.dial("{digits[..at]}{rng.below(10)}{digits[at + 1..]}")
+      expect call.match_count() > 0 or offered(call.finish()).count(other => other == id) == 1
+    }
+  }
 }

@@ -1,8 +1,11 @@
-import keypad { Directory, Entry, WordSearch, clinic, person }
+// The ways that word search adds, and where their entries are listed. Minor words have their own
+// file.
+import keypad { Entry, clinic, person }
+import random
 
-fn searchable(entries: [Entry], minor_words: [Text] = []) -> Directory {
-  keypad.pack(entries, WordSearch { minor_words })
-}
+import ./generators { some_call, wordy_entries }
+import ./helpers { offered, searchable }
+import ./model { Model }
 
 fn cardiology() -> List<Entry> {
   [
@@ -89,32 +92,6 @@ test "a slash, an ampersand or a bracket divides words, and an apostrophe doesn'
   expect directory.dial("63455").answer() is :no_match
 }
 
-test "a minor word doesn't start a new way, but can be dialed wherever else it falls" {
-  entries = [
-    clinic("The Center of Sleep"),
-    clinic("Ask MD"),
-    person("Eva", "de la Cruz"),
-    person("Anh", "La"),
-  ]
-  directory = searchable(entries, ["THE", "of", "Dé la"])
-  for (digits, id) in [
-    ("843", 0),
-    ("2368376375337", 0),
-    ("63", 1),
-    ("2789382", 2),
-    ("33522789", 2),
-    ("52264", 3),
-  ] {
-    expect directory.dial(digits).answer() == :menu([id])
-  }
-
-  expect directory.dial("52382").answer() is :no_match
-
-  with_none = keypad.pack(entries, WordSearch {})
-  expect with_none.dial("63").answer() == :menu([0, 1])
-  expect with_none.dial("52382").answer() == :menu([2])
-}
-
 test "the words of a name aren't mixed with those of its alias" {
   directory = searchable([person("Mary Jo", "Marsh", [:person("Polly", "van Dyke")])])
   expect directory.dial(each("5662774", "765593953")).answer() == :menu([0])  // JOMARSH, POLLYDYKE
@@ -133,4 +110,23 @@ test "nothing matches by word in an empty directory" {
 
 test "the packed size includes the new ways" {
   expect searchable(cardiology()).size_in_bytes() > keypad.pack(cardiology()).size_in_bytes()
+}
+
+test "word search never loses a match, moves one down or offers one twice" (seed: u32) {
+  var rng = random.new(seed)
+  (entries, search) = wordy_entries(edit rng, 20)
+  (plain, by_word) = (keypad.pack(entries), keypad.pack(entries, search))
+  model = Model(entries, search)
+  for slips in [0, 0, 0, 1] {
+    digits = some_call(edit rng, model, slips)
+    for end in 0..=digits.size {
+      for limit in [none, some(1), some(3)] {
+        after = by_word.dial(digits[..end], 1, limit).finish()
+        expect Set.of(offered(after)).size == offered(after).size
+        if plain.dial(digits[..end], 1, limit).finish() is :menu(before) {
+          expect after is :menu(ids) and ids.first_items(before.size) == before
+        }
+      }
+    }
+  }
 }
