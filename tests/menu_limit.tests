@@ -1,11 +1,11 @@
 // What `longest_menu` leaves out of a menu, and what it never does.
-import keypad { Digit, Directory, WordSearch, clinic, person }
+import keypad { Digit, Directory, clinic, person }
 import random
 import sim
 import tasks
 
 import ./generators { crowded_entries, wordy_entries }
-import ./helpers { offered }
+import ./helpers { offered, searchable }
 import ./model { Model }
 
 fn smiths() -> Directory {
@@ -83,7 +83,7 @@ test "an entry takes one place in a shortened menu, however many of its names ma
 
 test "a menu is shortened with word search on" {
   names = ["Lakeside Cardiology", "Northgate Cardiology", "Cardiology Research", "Cardiology"]
-  directory = keypad.pack(names.map(name => clinic(name)), WordSearch {})
+  directory = searchable(names.map(name => clinic(name)))
   var call = directory.dial("2273465649", menu_size: 2, longest_menu: 3)
   expect call.finish() == :menu([3, 2, 0]) and call.left_out(call.finish()) == 1
   expect call.press(6) == :menu([1])
@@ -119,14 +119,14 @@ test "an entry that's dialed in full by word stays, without those that come befo
     person("Jo Ann", "Leeds"),
   ]
 
-  directory = keypad.pack(people, WordSearch {})
+  directory = searchable(people)
   call = directory.dial("266533", menu_size: 2, longest_menu: 2)
   expect call.finish() == :menu([1, 2, 4, 0]) and call.left_out(call.finish()) == 2
 }
 
 test "entries that are dialed in full by a shared title or initial stay past the limit" {
   entries = ["Eva", "Joe", "Tom"].map(given => person("Dr. {given} A.", "Smith"))
-  directory = keypad.pack(entries, WordSearch {})
+  directory = searchable(entries)
   for digits in ["3776484", "764842"] {  // DRSMITH and SMITHA
     expect directory.dial(digits, menu_size: 2, longest_menu: 2).finish() == :menu([0, 1, 2])
   }

@@ -1,5 +1,5 @@
 // Where a minor word has to be dialed, where it can be skipped, and where it can stand for a name.
-import keypad { Entry, Name, WordSearch, clinic, person }
+import keypad { Entry, Name, clinic, person }
 import random
 
 import ./generators { crowded_word, phrase, varied_word }
@@ -27,7 +27,7 @@ test "a minor word doesn't start a new way, but can be dialed wherever else it f
 
   expect directory.dial("52382").answer() is :no_match
 
-  with_none = keypad.pack(entries, WordSearch {})
+  with_none = searchable(entries)
   expect with_none.dial("63").answer() == :menu([0, 1])
   expect with_none.dial("52382").answer() == :menu([2])
 }
@@ -102,9 +102,9 @@ test "no minor title or degree hides a person's whole name, in either order" (se
   degrees = ["", ", R.N.", " (RN, PhD)"][rng.below(3)]
   written = Name.person(titles + given, surname + degrees)
 
-  entries = [Entry { name: written }, keypad.person("Al", "Ng", [written])]
-  directory = keypad.pack(entries, WordSearch { minor_words: ["dr prof", "rn phd"] })
-  for digits in spellings_of(keypad.person(given, surname)) {
+  entries = [Entry { name: written }, person("Al", "Ng", [written])]
+  directory = searchable(entries, ["dr prof", "rn phd"])
+  for digits in spellings_of(person(given, surname)) {
     expect offered(directory.dial(digits, menu_size: 1, longest_menu: 1).finish()).sorted()
       == [0, 1]
     expect directory.dial(digits).match_count() == 2
@@ -165,7 +165,7 @@ test "any word stands for an alias's given name if all of them are minor" {
 
 test "a surname alone doesn't dial a person in full, even if their given name is minor" {
   people = [person("Ann", "Smithson"), person("Dr.", "Smith")]
-  directory = keypad.pack(people, WordSearch { minor_words: ["dr"] })
+  directory = searchable(people, ["dr"])
   call = directory.dial("76484", menu_size: 1, longest_menu: 1)  // SMITH
   expect call.match_count() == 2
   expect call.finish() == :menu([0]) and call.left_out(call.finish()) == 1
@@ -193,12 +193,11 @@ test "no list of minor words leaves a person without one word of each name to di
   surname = List.filled_by(1 + rng.below(3), _ => crowded_word(edit rng))
   minor_words = (given + surname).filter(_ => rng.chance(0.7))
 
-  entry = keypad.person(given.join(" "), surname.join(" "))
-  directory = keypad.pack([entry], WordSearch { minor_words })
+  entry = person(given.join(" "), surname.join(" "))
+  directory = searchable([entry], minor_words)
   expect any first in given {
     any last in surname {
-      spellings_of(keypad.person(first, last))
-        .all(digits => directory.dial(digits).answer() == :menu([0]))
+      spellings_of(person(first, last)).all(digits => directory.dial(digits).answer() == :menu([0]))
     }
   }
 }
