@@ -13,7 +13,7 @@ import ./names { Names }
 import ./near
 import ./spelling { Spelling, can_be_dialed, keys_of }
 import ./tree { Place, Tree }
-import ./word_ways { ways_by_word }
+import ./word_ways { list_ways_by_word, ways_by_word }
 import ./words { MinorWords, Word }
 
 // Either :clinic(name) or :person(given name, surname). A person can be dialed in either order.
@@ -239,11 +239,11 @@ fn Builder.add_ways_by_word(edit self, id: Id, entry: Entry) {
   claim @routes.book.is_extended(old @routes.book, id, added_ways(entry.names(), @word_search()))
 
   minor = @minor_words else return
-  var ways = word_ways.of(entry.name, minor)
+  var ways = list_ways_by_word(entry.name, minor)
   for at, alias in entry.aliases {
     invariant ways == added_ways([entry.name] + entry.aliases[..at], @word_search())
 
-    ways.append(word_ways.of(alias, minor))
+    ways.append(list_ways_by_word(alias, minor))
   }
 
   for at, keys in ways {

@@ -1,5 +1,7 @@
 // What it means for dialed digits to match an entry. The claims about the tree and about calls are
 // in these words, which know nothing of nodes or bytes. None of this is compiled.
+//
+// A way is some keys that dial an entry in full. Once it's stored in the tree, it's called a route.
 part proofs/matching
 
 import ./letters { Digit }

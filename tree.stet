@@ -1,5 +1,6 @@
 // A digit tree in one run of bytes. A route is the keys that lead to an entry, and an entry may
 // have several. Each node has a label, which is the keys that all the routes through it dial next.
+// A route is the stored form of what matching.stet and the claims call a way, one for one.
 //
 // A node is followed by its children in key order, so a whole branch is contiguous. It holds:
 //

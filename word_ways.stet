@@ -1,4 +1,8 @@
-// The ways to dial a name that word search adds.
+// The ways to dial a name that word search adds. A way is the keys that a caller presses, and the
+// tree stores each one as a route.
+//
+// Each spec function defines some ways. The code that it checks comes next, and has the same name
+// with `list_` in front. The two are written separately, so that one slip can't change both.
 part proofs/word_ways
 
 import ./letters { Digit }
@@ -16,6 +20,32 @@ pub spec fn ways_by_word(name: Name, minor: [Word]) -> [List<Digit>] {
   }
 }
 
+// Returns the keys of each way that's added. The whole name is dialed without word search, so it
+// isn't one of them, though two ways may happen to have the same keys.
+pub fn list_ways_by_word(name: Name, minor: MinorWords) -> List<List<Digit>> {
+  claim result == ways_by_word(name, minor_in(minor.search))
+
+  match name {
+    :clinic(text) => {
+      all = words.split(text)
+      list_later_starts(all, minor) + list_major_starts(all, minor)
+    }
+    :person(given, surname) => {
+      (given_words, surname_words) = (words.split(given), words.split(surname))
+
+      // Each added way has a short form in it, and only a name of several words has any. Most
+      // people have no such name, so this saves working out their keys.
+      if given_words.size <= 1 and surname_words.size <= 1 { return [] }
+
+      proof words.have_every_key(given)
+      short_surnames = list_short_forms(surname_words, minor)
+      all_surnames = [list_keys_of_words(surname_words)] + short_surnames
+      list_pairs([list_keys_of_words(given_words)], short_surnames)
+        + list_pairs(list_short_forms(given_words, minor), all_surnames)
+    }
+  }
+}
+
 // The keys from each later word that isn't minor, to the end and then on from the first word.
 pub spec fn later_starts(all: [Word], minor: [Word]) -> [List<Digit>] {
   range_list(1, all.size).flat_map(at => {
@@ -27,12 +57,36 @@ pub spec fn later_starts(all: [Word], minor: [Word]) -> [List<Digit>] {
   })
 }
 
-// The same with the minor words left out, from each word that remains. If there are none to leave
-// out, these would only repeat the clinic's other ways.
+fn list_later_starts(all: [Word], minor: MinorWords) -> List<List<Digit>> {
+  claim result == later_starts(all, minor_in(minor.search))
+
+  var ways = List<List<Digit>>()
+  for at in 1..all.size {
+    if not minor.has(all[at]) {
+      ways.push(list_keys_of_words(all[at..]) + list_keys_of_words(all[..at]))
+    }
+  }
+
+  ways
+}
+
+// The keys from each word that isn't minor and round to it, with the minor words left out. If there
+// are none to leave out, these would only repeat the clinic's other ways.
 pub spec fn major_starts(all: [Word], minor: [Word]) -> [List<Digit>] {
   major = all.filter(word => not minor.has(word))
   if major == all { return [] }
   range_list(0, major.size).map(at => keys_of_words(major[at..]) + keys_of_words(major[..at]))
+}
+
+fn list_major_starts(all: [Word], minor: MinorWords) -> List<List<Digit>> {
+  claim result == major_starts(all, minor_in(minor.search))
+
+  major = all.filter(word => not minor.has(word))
+  if major == all { return [] }
+  List.filled_by(
+    major.size,
+    at => list_keys_of_words(major[at..]) + list_keys_of_words(major[..at]),
+  )
 }
 
 // The keys that may be dialed in place of a longer given name or surname.
@@ -47,63 +101,7 @@ pub spec fn lone_words(all: [Word], minor: [Word]) -> [Word] {
   all.filter(word => is_all_minor or not minor.has(word))
 }
 
-// The keys without the minor words at the start, without those at the end, and without both. A
-// single word that's left is a short form already.
-pub spec fn trimmed_forms(all: [Word], minor: [Word]) -> [List<Digit>] {
-  first = all.find_where(word => not minor.has(word)) else return []
-  last = all.find_last_where(word => not minor.has(word)) else return []
-  (if 0 < first < all.size - 1 { [keys_of_words(all[first..])] } else { [] })
-    + (if 0 < last < all.size - 1 { [keys_of_words(all[..=last])] } else { [] })
-    + (if 0 < first < last < all.size - 1 { [keys_of_words(all[first..=last])] } else { [] })
-}
-
-// Each of the one with each of the other, in both orders.
-pub spec fn pairs(givens: [List<Digit>], surnames: [List<Digit>]) -> [List<Digit>] {
-  givens.flat_map(given => surnames.flat_map(surname => [given + surname, surname + given]))
-}
-
-// Returns the keys of each way that's added. The whole name is dialed without word search, so it
-// isn't one of them, though two ways may happen to have the same keys.
-pub fn of(name: Name, minor: MinorWords) -> List<List<Digit>> {
-  claim result == ways_by_word(name, minor_in(minor.search))
-
-  match name {
-    :clinic(text) => {
-      all = words.split(text)
-      from_later_words(all, minor) + without_minor_words(all, minor)
-    }
-    :person(given, surname) => {
-      (given_words, surname_words) = (words.split(given), words.split(surname))
-      if given_words.size <= 1 and surname_words.size <= 1 { return [] }
-
-      proof words.have_every_key(given)
-      short_surnames = stand_ins(surname_words, minor)
-      in_both_orders([dial(given_words)], short_surnames)
-        + in_both_orders(stand_ins(given_words, minor), [dial(surname_words)] + short_surnames)
-    }
-  }
-}
-
-fn from_later_words(all: [Word], minor: MinorWords) -> List<List<Digit>> {
-  claim result == later_starts(all, minor_in(minor.search))
-
-  var ways = List<List<Digit>>()
-  for at in 1..all.size {
-    if not minor.has(all[at]) { ways.push(dial(all[at..]) + dial(all[..at])) }
-  }
-
-  ways
-}
-
-fn without_minor_words(all: [Word], minor: MinorWords) -> List<List<Digit>> {
-  claim result == major_starts(all, minor_in(minor.search))
-
-  major = all.filter(word => not minor.has(word))
-  if major == all { return [] }
-  List.filled_by(major.size, at => dial(major[at..]) + dial(major[..at]))
-}
-
-fn stand_ins(all: [Word], minor: MinorWords) -> List<List<Digit>> {
+fn list_short_forms(all: [Word], minor: MinorWords) -> List<List<Digit>> {
   claim result == short_forms(all, minor_in(minor.search))
 
   if all.size <= 1 { return [] }
@@ -116,27 +114,51 @@ fn stand_ins(all: [Word], minor: MinorWords) -> List<List<Digit>> {
         .filter(done => is_all_minor or not minor_in(minor.search).has(done))
         .map(done => keys_of_word(done))
 
-    if is_all_minor or not minor.has(word) { forms.push(dial(all[at..=at])) }
+    if is_all_minor or not minor.has(word) { forms.push(list_keys_of_words(all[at..=at])) }
   }
 
-  forms.append(trimmed(all, minor))
+  forms.append(list_trimmed_forms(all, minor))
   forms
 }
 
-fn trimmed(all: [Word], minor: MinorWords) -> List<List<Digit>> {
+// The keys without the minor words at the start, without those at the end, and without both. A
+// single word that's left is a short form already.
+pub spec fn trimmed_forms(all: [Word], minor: [Word]) -> [List<Digit>] {
+  first = all.find_where(word => not minor.has(word)) else return []
+  last = all.find_last_where(word => not minor.has(word)) else return []
+
+  // Each condition says that there's a minor word to drop at that end, or at both, and that at
+  // least two words are left.
+  (if 0 < first < all.size - 1 { [keys_of_words(all[first..])] } else { [] })
+    + (if 0 < last < all.size - 1 { [keys_of_words(all[..=last])] } else { [] })
+    + (if 0 < first < last < all.size - 1 { [keys_of_words(all[first..=last])] } else { [] })
+}
+
+fn list_trimmed_forms(all: [Word], minor: MinorWords) -> List<List<Digit>> {
   claim result == trimmed_forms(all, minor_in(minor.search))
 
   first = all.find_where(word => not minor.has(word)) else return []
   last = all.find_last_where(word => not minor.has(word)) else return []
+  (has_minor_start, has_minor_end) = (first > 0, last < all.size - 1)
 
   var forms = List<List<Digit>>()
-  if 0 < first < all.size - 1 { forms.push(dial(all[first..])) }
-  if 0 < last < all.size - 1 { forms.push(dial(all[..=last])) }
-  if 0 < first < last < all.size - 1 { forms.push(dial(all[first..=last])) }
+  if has_minor_start { add_if_several(all[first..], edit forms) }
+  if has_minor_end { add_if_several(all[..=last], edit forms) }
+  if has_minor_start and has_minor_end { add_if_several(all[first..=last], edit forms) }
   forms
 }
 
-fn in_both_orders(givens: [List<Digit>], surnames: [List<Digit>]) -> List<List<Digit>> {
+// A single word that's left is among the lone words, and mustn't be added twice.
+fn add_if_several(left: [Word], edit forms: List<List<Digit>>) {
+  if left.size > 1 { forms.push(list_keys_of_words(left)) }
+}
+
+// Each of the one with each of the other, in both orders.
+pub spec fn pairs(givens: [List<Digit>], surnames: [List<Digit>]) -> [List<Digit>] {
+  givens.flat_map(given => surnames.flat_map(surname => [given + surname, surname + given]))
+}
+
+fn list_pairs(givens: [List<Digit>], surnames: [List<Digit>]) -> List<List<Digit>> {
   claim result == pairs(givens, surnames)
 
   var ways = List<List<Digit>>()
@@ -150,7 +172,8 @@ fn in_both_orders(givens: [List<Digit>], surnames: [List<Digit>]) -> List<List<D
   ways
 }
 
-fn dial(all: [Word]) -> List<Digit> {
+// Its spec function is in words.stet.
+fn list_keys_of_words(all: [Word]) -> List<Digit> {
   claim result == keys_of_words(all)
 
   var keys = List<Digit>()

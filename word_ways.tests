@@ -1,11 +1,13 @@
 // Whether word search adds just these ways, in any order. They have spaces between them.
 fn adds(name: Name, spelled: Str, minor_words: [Text] = []) -> Bool {
   minor = MinorWords(words.WordSearch { minor_words })
-  of(name, minor).sorted() == words.split(spelled).map(way => dial([way])).sorted()
+  list_ways_by_word(name, minor).sorted()
+    == words.split(spelled).map(way => list_keys_of_words([way])).sorted()
 }
 
 test "letters are dialed by their keys, and digits as themselves" {
-  expect of(:clinic("Ward 10"), MinorWords(words.WordSearch {})) == [[1, 0, 9, 2, 7, 3]]
+  expect list_ways_by_word(:clinic("Ward 10"), MinorWords(words.WordSearch {}))
+    == [[1, 0, 9, 2, 7, 3]]
 }
 
 test "a clinic is dialed from any later word, and on through the words before it" {

@@ -31,6 +31,13 @@ spec fn is_divider(character: Char) -> Bool {
       or unicode.category(character) == :dash_punctuation)
 }
 
+// The code for `is_divider`. `split` only asks about a character that has nothing to dial.
+fn can_be_divider(character: Char) -> Bool {
+  character.is_space()
+    or character is '/' | '&' | '+' | ',' | '(' | ')'
+    or unicode.category(character) == :dash_punctuation
+}
+
 spec fn plain_form(character: Char) -> Word {
   match character {
     'a'..='z' | 'A'..='Z' => [u8(Int(character)).lower_ascii()]
@@ -61,19 +68,13 @@ pub fn split(text: Str) -> List<Word> {
 
         word.push(byte)
       }
-    } else if ends_word(character) and not word.is_empty() {
+    } else if can_be_divider(character) and not word.is_empty() {
       words.push(word.take())
     }
   }
 
   if not word.is_empty() { words.push(word) }
   words
-}
-
-fn ends_word(character: Char) -> Bool {
-  character.is_space()
-    or character is '/' | '&' | '+' | ',' | '(' | ')'
-    or unicode.category(character) == :dash_punctuation
 }
 
 // Each item is divided into words as a name is, and has no effect if it would be refused as a name.
