@@ -1,11 +1,14 @@
 // Finds clinics and staff from the digits that a caller dials to spell their names.
+//
+// This file has the calls that pack a directory and read it back. Those for dialing are in
+// calls.stet.
 
 pub module
 
 // A panic would stop the host's phone line, so code that's added later has to rule one out too.
 must only panic explicitly
 
-part calls, promises, proofs/calls
+part building, calls, entry_terms, promises, proofs/calls
 
 import ./letters
 import ./matching { Digits, Fit, Id, Tier, fits }
@@ -25,69 +28,12 @@ pub type Flaw = spelling.Flaw
 // Something that a caller can ask for. `name` is the one to read out, and aliases find it too.
 pub data Entry { name: Name, aliases: List<Name> = [] }
 
-// `WordSearch { minor_words }` lets a caller start a clinic at any word, and dial one word of a
-// given name or a surname in place of all of it, unless that word is minor. By default, none is.
+// `WordSearch { minor_words }` lets a caller start a clinic at a later word, and dial one word of a
+// given name or a surname in place of all of it. A minor word can't do either, except that it may
+// stand for a given name or a surname whose words are all minor. A caller can skip all of a
+// clinic's minor words, and those at either end of a given name or a surname. By default, no word
+// is minor.
 pub type WordSearch = words.WordSearch
-
-spec fn Entry.names(self) -> [Name] { [@name] + @aliases }
-
-spec fn Entry.can_be_dialed(self) -> Bool {
-  every name in @names() { can_be_dialed(name) }
-}
-
-// An alias is only blamed if the name is fine.
-spec fn Entry.has_flaw(self, flaw: Flaw, is_alias: Bool) -> Bool {
-  if not is_alias { return spelling.has_flaw(@name, flaw) }
-  can_be_dialed(@name) and any alias in @aliases { spelling.has_flaw(alias, flaw) }
-}
-
-// Whether one of its names has the � that a wrong encoding leaves in place of a letter. This goes
-// by the text alone, so it can't share a mistake about which characters have keys.
-spec fn Entry.is_damaged(self) -> Bool {
-  any name in @names() {
-    match name {
-      :clinic(text) => text.char_list().has('�')
-      :person(given, surname) => given.char_list().has('�') or surname.char_list().has('�')
-    }
-  }
-}
-
-// A person is dialed in either order, and the two are the same if the given name has no keys.
-spec fn ways_to_dial(names: [Name]) -> [List<Digit>] {
-  names.flat_map(name => match name {
-    :clinic(text) => [keys_of(text)]
-    :person(given, surname) if keys_of(given).is_empty() => [keys_of(surname)]
-    :person(given, surname) => [
-      keys_of(given) + keys_of(surname),
-      keys_of(surname) + keys_of(given),
-    ]
-  })
-}
-
-spec fn added_ways(names: [Name], word_search: WordSearch?) -> [List<Digit>] {
-  search = word_search else return []
-  names.flat_map(name => ways_by_word(name, words.minor_in(search)))
-}
-
-spec fn Entry.ways(self, word_search: WordSearch?) -> [List<Digit>] {
-  ways_to_dial(@names()) + added_ways(@names(), word_search)
-}
-
-// Whether the digits start one of the ways to dial the entry, exactly or with one of them wrong.
-spec fn Entry.matches(self, digits: [Digit], fit: Fit, word_search: WordSearch?) -> Bool {
-  any keys in @ways(word_search) { fits(digits, keys, fit) }
-}
-
-spec fn Entry.is_spelled_by(self, digits: [Digit], fit: Fit, word_search: WordSearch?) -> Bool {
-  any keys in @ways(word_search) { fits(digits, keys, fit) and keys.size == digits.size }
-}
-
-// Which part of a list the entry is in. It doesn't use `tier_by`, so that it checks that too.
-spec fn Entry.tier(self, digits: [Digit], fit: Fit, word_search: WordSearch?) -> Tier {
-  if @is_spelled_by(digits, fit, none) { return :whole_name }
-  if @matches(digits, fit, none) { return :start_of_name }
-  if @is_spelled_by(digits, fit, word_search) { :whole_way_by_word } else { :start_of_way_by_word }
-}
 
 pub fn clinic(name: Str, aliases: [Str] = []) -> Entry {
   claim result.name is :clinic(text) and text == name and result.aliases.size == aliases.size
@@ -165,7 +111,7 @@ pub fn pack(entries: [Entry], word_search: WordSearch? = none) -> Directory fail
   var builder = Builder { minor_words: word_search.map(search => MinorWords(search)) }
   for id, entry in entries {
     // The builder has the names and the ways to dial of the entries so far, and no others.
-    invariant builder.has(entries[..id]) and builder.word_search() == word_search
+    invariant builder.has_finished(entries[..id]) and builder.word_search() == word_search
     invariant every done in entries[..id] { done.can_be_dialed() }
 
     builder.add_entry(id, entry, proof_only(entries[..id]))
@@ -178,105 +124,6 @@ pub fn pack(entries: [Entry], word_search: WordSearch? = none) -> Directory fail
 
   names = (take builder.names).pack(route_ends, proof_only(tree))
   Directory { tree, names, entries: proof_only(entries), word_search: proof_only(word_search) }
-}
-
-type Builder {
-  routes: tree.Builder = tree.Builder.new(),
-  names: names.Builder = names.Builder.new(),
-  spelling: Spelling = Spelling.new(),
-  minor_words: MinorWords?,  // This is none if word search is off.
-}
-
-spec fn Builder.word_search(self) -> WordSearch? { (try @minor_words).search }
-
-// Whether it has been given just these entries.
-spec fn Builder.has(self, entries: [Entry]) -> Bool {
-  @has_reached(entries.size) and every id, entry in entries { @has_entry(id, entry) }
-}
-
-spec fn Builder.has_entry(self, id: Int, entry: Entry) -> Bool {
-  @has_names(id, entry.names())
-    and @routes.book.ways_to(id, :by_word) == added_ways(entry.names(), @word_search())
-}
-
-spec fn Builder.has_reached(self, entry_count: Int) -> Bool {
-  @names.entry_count() == entry_count
-    and @names.goes_with(@routes.book)
-    and (every way in @routes.book.ways { way.entry < entry_count })
-    and every id: Int { id < entry_count or @has_only_names(id, []) }
-}
-
-spec fn Builder.has_only_names(self, id: Int, all: [Name]) -> Bool {
-  @has_names(id, all) and @routes.book.ways_to(id, :by_word).is_empty()
-}
-
-spec fn Builder.has_names(self, id: Int, all: [Name]) -> Bool {
-  @names.of(id) == all and @routes.book.ways_to(id, :by_name) == ways_to_dial(all)
-}
-
-fn Builder.add_entry(edit self, id: Id, entry: Entry, earlier: ProofOnly<List<Entry>>)
-    fails BadName {
-  proved require @has(earlier) and id == earlier.size
-  claim succeeds == entry.can_be_dialed()
-  claim if fails bad { bad.entry == id and entry.has_flaw(bad.flaw, bad.is_alias) }
-  claim if succeeds { @has(earlier + [entry]) }
-
-  @add(id, entry.name) catch flaw { fail BadName { entry: id, flaw } }
-  for at, alias in entry.aliases {
-    invariant @has_reached(id + 1) and @has_only_names(id, [entry.name] + entry.aliases[..at])
-    invariant every other, done in earlier { @has_entry(other, done) }
-    invariant every done in entry.aliases[..at] { can_be_dialed(done) }
-
-    @add(id, alias) catch flaw { fail BadName { entry: id, flaw, is_alias: true } }
-  }
-
-  @add_ways_by_word(id, entry)
-}
-
-fn Builder.add_ways_by_word(edit self, id: Id, entry: Entry) {
-  proved require @has_reached(id + 1)
-  claim @has_reached(id + 1)
-  claim @routes.book.is_extended(old @routes.book, id, added_ways(entry.names(), @word_search()))
-
-  minor = @minor_words else return
-  var ways = list_ways_by_word(entry.name, minor)
-  for at, alias in entry.aliases {
-    invariant ways == added_ways([entry.name] + entry.aliases[..at], @word_search())
-
-    ways.append(list_ways_by_word(alias, minor))
-  }
-
-  for at, keys in ways {
-    invariant @has_reached(id + 1) and @routes.book.is_extended(old @routes.book, id, ways[..at])
-
-    @routes.add(id, :by_word, keys)
-  }
-}
-
-fn Builder.add(edit self, entry: Id, name: Name) fails Flaw {
-  proved require @has_reached(entry) or @has_reached(entry + 1)
-  proved require @routes.book.ways_to(entry, :by_word).is_empty()
-  claim succeeds == can_be_dialed(name)
-  claim if fails flaw { spelling.has_flaw(name, flaw) }
-  claim if succeeds {
-    every id: Int {
-      added: List<Name> = if id == entry { [name] } else { [] }
-      @names.of(id) == (old @names).of(id) + added
-        and @routes.book.ways_to(id, :by_name)
-          == (old @routes).book.ways_to(id, :by_name) + ways_to_dial(added)
-        and @routes.book.ways_to(id, :by_word) == (old @routes).book.ways_to(id, :by_word)
-    }
-  }
-
-  claim if succeeds { @has_reached(entry + 1) }
-
-  @spelling.split(name)
-  @names.add(entry, @routes.add(entry, :by_name, @spelling.keys), @spelling, proof_only(name))
-
-  surname_at = @spelling.surname_at
-  if surname_at > 0 {
-    @routes.add(entry, :by_name, @spelling.keys[surname_at..], @spelling.keys[..surname_at])
-  }
 }
 
 // Returns the number of entries.
