@@ -8,7 +8,7 @@ pub module
 // A panic would stop the host's phone line, so code that's added later has to rule one out too.
 must only panic explicitly
 
-part building, calls, entry_terms, promises, proofs/calls
+part building, calls, entry_terms, promises, proofs/calls, proofs/promises, proofs/ways
 
 import ./letters
 import ./matching { Digits, Fit, Id, Tier, fits }

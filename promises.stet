@@ -101,7 +101,7 @@ pub proof fn a_spelled_name_is_never_lost(call: Call, id: Int, keys: [Digit]) {
   claim call.finish() is :menu(ids)
     and (ids.has(id) or (may_wait and call.left_out(call.finish()) > 0))
 
-  call.directory.names_are_ways(id, keys)
+  call.directory.ways_agree(id, keys)
   call.is_counted(id, keys, :exact)
 }
 
@@ -150,7 +150,7 @@ pub proof fn one_slip_is_forgiven(call: Call, id: Int, keys: [Digit]) {
   claim call.match_count() > 0 or (call.finish() is :near_misses(ids) and ids.has(id))
   claim call.answer() is not :no_match
 
-  call.directory.names_are_ways(id, keys)
+  call.directory.ways_agree(id, keys)
   fits_by_count(call.dialed, keys)
   call.is_counted(id, keys, :one_wrong)
 }
@@ -165,7 +165,7 @@ pub proof fn no_stranger_is_offered(call: Call, id: Int) {
     call.directory.is_way_to(id, keys.digits) and wrong_digits(call.dialed, keys.digits) == allowed
   }
 
-  call.has_a_name(id, call.closest_fit())
+  call.has_a_fitting_way(id, call.closest_fit())
 }
 
 // A caller never hears an entry twice, or a list with nobody in it.
@@ -244,6 +244,6 @@ pub proof fn no_menu_is_needlessly_long(call: Call, at: Int) {
 
   if call.finish() is :menu(ids) and ids.get(at) is some(id) {
     prove call.has_dialed_in_full(id)
-    call.directory.names_are_ways(id, call.dialed)
+    call.directory.ways_agree(id, call.dialed)
   }
 }
