@@ -27,6 +27,12 @@
 ### Word search
 - The white space and dashes that divide words are those that Unicode calls so. A minus sign, a soft hyphen, a zero-width space, a full-width comma and the brackets of ⑴ don't divide words.
 - A piece with nothing to dial isn't a word.
+- Words are compared with minor words by the plain letters and digits that are dialed for them, and not by their keys. So case, accents and punctuation don't matter.
+- An item on the list of minor words is divided as a name is, so "de la" gives two. If it would be refused as a name, it's ignored, so "of 王" doesn't make "of" minor.
 - The words of an entry's name and of its aliases aren't mixed.
 - If a person has no given name or no surname, one word of the other is a whole way to dial them.
 - A name whose words are all minor is never skipped altogether. So a clinic with such a name gains no way, and SMITH matches "Dr." "Smith", but doesn't dial them in full.
+
+### Limits on menus
+- A limit is at least 1, and one that's below the menu size counts as the menu size.
+- An entry has been dialed in full if the digits are all of its name, an alias or a way that word search adds. It stays past a limit even if it has a longer way too, which the caller may not know, and even if what was dialed is only a shared title or initial with the surname. So with word search on, DRSMITH offers every Smith whose given name starts with "Dr.", unless that's a minor word.
