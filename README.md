@@ -157,10 +157,10 @@ These hold for any entries, digits, menu size and limit, with word search on or 
 - **Word search** adds just the ways given above, and never loses an exact match or moves it down a menu.
 - **Titles and degrees.** With word search on, minor words before a given name or after a surname never keep a person from a caller who dials the rest in full, unless the name's own word beside them is minor too.
 - **Spellings.** `entry` and `name` give back every name as it was written.
-- **Refusals.** `pack` fails exactly when a name or an alias has �, a letter with no key, or nothing to dial. It gives the first such entry and a true reason, and only blames an alias if the name is fine.
+- **Refusals.** `pack` fails exactly when a name or an alias has �, a letter with no key, or nothing to dial. It gives the first such entry and a true reason, and only blames an alias if the name is fine. `dial` fails exactly when it's given something other than digits.
 - **No panics or endless loops.** Given valid arguments, each call in the table above ends without a panic, unless `pack` runs out of stack. No proof covers running out of memory.
 
-Arguments are checked on every call. An id, a digit, a menu size or a limit that's out of range panics, and so does giving `left_out` any menu but the call's current one.
+Arguments are checked on every call. An id, a digit, a menu size or a limit that's out of range panics, and so does giving `left_out` any menu but the call's current one. An id from an answer is proved to be in range.
 
 ## What's only tested
 - **Other characters.** What's dialed for a digit, an accented letter or punctuation, and which characters divide words, comes from Unicode's tables and a short one in letters.stet. A mistake there could lose or refuse a name, and no proof would notice, so the tests go through whole categories of Unicode.
