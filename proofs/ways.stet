@@ -128,6 +128,7 @@ proof fn enough_is_a_form(all: [Word], start: Int, end: Int, minor: [Word]) {
     or word_ways.short_forms(all, minor).has(words.keys_of_words(all[start..end]))
 
   if end == start + 1 {
+    // A single word is among the lone words, and any longer run is a trimmed form.
     prove all[start..end] == [all[start]]
   } else if end - start < all.size {
     prove word_ways.trimmed_forms(all, minor).has(words.keys_of_words(all[start..end]))
